@@ -1,0 +1,42 @@
+// The practical facts: what each craft needs, and what each action does about it. The words that
+// describe them are kept apart, so that no story can change what works.
+import ./materials { Virtue }
+
+pub type Craft = fish | channel
+
+// Something that has to be achieved for a craft to work.
+pub table Need  | craft: Craft {
+  gutted        | :fish
+  bloodless     | :fish
+  cured         | :fish
+  dried         | :fish
+  low_water     | :channel
+  deep          | :channel
+  spoil_removed | :channel
+  firm_banks    | :channel
+  scoured       | :channel
+}
+
+pub type Effect = meets(Need) | spoils(Need) | idle
+
+// `craft` is the lesson that offers the action, and `virtue` is what its material has to be good
+// for. It's visible if anyone can see the good that it does, there and then.
+pub table Action | craft: Craft? | effect: Effect | virtue: Virtue? | is_showy: Bool
+    | is_visible: Bool {
+  ring_bell  | :fish    | :idle                  | none   | true  | false
+  gut        | :fish    | :meets(:gutted)        | :cuts  | false | true
+  rinse      | :fish    | :meets(:bloodless)     | none   | false | false
+  salt       | :fish    | :meets(:cured)         | :cures | false | false
+  turn       | :fish    | :meets(:dried)         | none   | false | false
+  await_ebb  | :channel | :meets(:low_water)     | none   | false | true
+  dig        | :channel | :meets(:deep)          | none   | false | true
+  carry_silt | :channel | :meets(:spoil_removed) | none   | false | false
+  stake      | :channel | :meets(:firm_banks)    | :holds | false | false
+  flush      | :channel | :meets(:scoured)       | none   | true  | false
+  // A step that the player made up. It has no practical effect.
+  invented   | none     | :idle                  | none   | true  | false
+}
+
+pub fn Craft.needs(self) -> List<Need> { Need.all.filter(need => need.craft == self) }
+
+pub fn Craft.actions(self) -> List<Action> { Action.all.filter(action => action.craft == self) }
