@@ -1,0 +1,140 @@
+// One step of a ceremony, and what ten years can do to it.
+import random { Rng }
+import ./acts { Act, Scale, is_plainly_useful }
+import ./materials { Material, Supplies }
+
+// All chances are percentages, for one decade.
+const myth_chance = 16
+const growth_chance = 13
+const withering_chance = 15
+const mending_chance = 30
+
+// A way of passing on a reason. A warning lasts, but doesn't say what the step is for.
+pub table Manner | forgetting_chance: Int | gives_understanding: Bool {
+  explanation    | 15                     | true
+  song           | 4                      | true
+  warning        | 5                      | false
+}
+
+pub data Reason { manner: Manner, words: Text }
+
+pub type Belief = told(Reason) | habit | myth
+
+// Where a step came from. `entry` is a place in the chronicle, and `position` one in that lesson.
+pub type Origin = lesson(entry: Size, position: Size)
+
+pub type Change =
+  | forgot(Reason)
+  | made_myth
+  | grew(Scale)
+  | withered(Scale)
+  | replaced(missing: Material, substitute: Material)
+  | put_right
+
+pub data DatedChange { year: Int, change: Change }
+
+pub data Step { act: Act, origin: Origin, belief: Belief, history: List<DatedChange> = [] }
+
+// What a decade holds for a ceremony. `crowding` is how much of the day its grander steps take up.
+pub data Times { year: Int, supplies: read Supplies, crowding: Int = 0 }
+
+pub fn Step.is_understood(self) -> Bool {
+  @belief is :told(reason) and reason.manner.gives_understanding
+}
+
+pub fn Step.is_told_as(self, manner: Manner) -> Bool {
+  @belief is :told(reason) and reason.manner == manner
+}
+
+pub fn Step.is_impressive(self) -> Bool {
+  @act.action.is_showy or @act.uses_precious_material() or @is_told_as(:warning)
+}
+
+// Whether the step has been skimped, or is done with the wrong thing.
+pub fn Step.has_decayed(self) -> Bool {
+  @act.scale is :lost | :gesture | :skimped or not @act.has_fit_material()
+}
+
+pub fn Step.age(edit self, times: Times, edit rng: Rng) {
+  claim is_later_form(old self, self)
+
+  if not @act.is_performed() { return }
+  @drift_in_belief(times.year, edit rng)
+  @replace_scarce_material(times, edit rng)
+
+  if @is_understood() and @has_decayed() {
+    if happens(mending_chance, edit rng) {
+      @restore(times.supplies)
+      @record(times.year, :put_right)
+    }
+  } else if @is_impressive() {
+    if happens(growth_chance, edit rng) { @grow(times.year) }
+  } else if not @is_understood() and not @act.has_plain_benefit() {
+    chance = withering_chance + 2 * times.crowding
+    if happens(if @belief == :habit { chance } else { chance / 2 }, edit rng) {
+      @wither(times.year)
+    }
+  }
+}
+
+// The later step has the earlier one's descent, and any benefit that was plain to see.
+pub spec fn is_later_form(earlier: Step, later: Step) -> Bool {
+  later.origin == earlier.origin
+    and later.act.action == earlier.act.action
+    and if is_plainly_useful(earlier.act) { is_plainly_useful(later.act) }
+}
+
+pub fn happens(percent: Int, edit rng: Rng) -> Bool { rng.below(100) < percent }
+
+// Has the step done at its plain size, and with something that works.
+pub fn Step.restore(edit self, supplies: Supplies) {
+  @act.scale = :plain
+  virtue = @act.action.virtue else return
+  is_fine = @act.has_fit_material() and @act.material is some(material) and supplies.has(material)
+  if not is_fine { @act.material = supplies.best_for(virtue) }
+}
+
+pub fn Step.record(edit self, year: Int, take change: Change) {
+  @history.push(DatedChange { year, change })
+}
+
+fn Step.drift_in_belief(edit self, year: Int, edit rng: Rng) {
+  match @belief {
+    :told(reason) => if happens(reason.manner.forgetting_chance, edit rng) {
+      @record(year, :forgot(reason))
+      @belief = :habit
+    }
+    :habit => if happens(myth_chance, edit rng) {
+      @record(year, :made_myth)
+      @belief = :myth
+    }
+    :myth => {}
+  }
+}
+
+fn Step.replace_scarce_material(edit self, times: Times, edit rng: Rng) {
+  missing = @act.material else return
+  if times.supplies.has(missing) { return }
+
+  // Where the benefit is plain, they would see at once that a mere look-alike had failed.
+  knows_its_use = @is_understood() or @act.has_plain_benefit()
+  substitute = if knows_its_use and @act.action.virtue is some(virtue) {
+    times.supplies.best_for(virtue)
+  } else {
+    times.supplies.look_alike(missing, edit rng)
+  }
+
+  @act.material = substitute
+  @record(times.year, :replaced(missing, substitute))
+}
+
+fn Step.grow(edit self, year: Int) {
+  if @act.scale == :lavish { return }
+  @act.scale = @act.scale.larger
+  @record(year, :grew(@act.scale))
+}
+
+fn Step.wither(edit self, year: Int) {
+  @act.scale = @act.scale.smaller
+  @record(year, :withered(@act.scale))
+}

@@ -1,0 +1,83 @@
+import ./crafts { Action }
+
+fn step_of(action: Action, material: Material? = none, belief: Belief = :habit) -> Step {
+  Step { act: Act { action, material }, origin: :lesson(0, 0), belief }
+}
+
+fn told(manner: Manner) -> Belief { :told(Reason { manner, words: "it matters" }) }
+
+fn aged(
+  take step: Step,
+  decades: Int,
+  seed: Int,
+  scarce: [Material] = [],
+  crowding: Int = 0,
+) -> Step {
+  var supplies = Supplies(), rng = random.new(seed)
+  for material in scarce { supplies.run_out(material) }
+  for decade in 0..decades {
+    step.age(Times { year: decade * 10, supplies, crowding }, edit rng)
+  }
+
+  step
+}
+
+// In how many of 500 villages does this come true?
+fn villages_where(is_true: fn(Int) -> Bool) -> Int {
+  List.filled_by(500, seed => seed).count(is_true)
+}
+
+test "in time a dull step is lost, and an impressive one becomes lavish" {
+  seed = each(0..20)
+  expect aged(step_of(:rinse, belief: told(:explanation)), 500, seed).act.scale == :lost
+  expect aged(step_of(:ring_bell), 500, seed).act.scale == :lavish
+  expect aged(step_of(:salt, :salt), 500, seed).act.scale == :lavish
+  expect aged(step_of(:salt, :kelp_ash), 500, seed).act.scale == :lost
+}
+
+test "a dull step with a plain benefit outlives its reason, its tools and any crowding" {
+  step = aged(step_of(:gut, :iron, told(:explanation)), 500, each(0..20), [:iron], crowding: 100)
+  expect step.belief == :myth
+  expect step.act == Act { action: :gut, material: :flint }
+}
+
+test "a song outlasts an explanation" {
+  sung =
+    villages_where(seed => aged(step_of(:rinse, belief: told(:song)), 10, seed).is_understood())
+  said = villages_where(seed => {
+    aged(step_of(:rinse, belief: told(:explanation)), 10, seed).is_understood()
+  })
+
+  expect 0 < said and 2 * said < sung < 500
+}
+
+test "a scarce material is replaced by use if the step is understood, and otherwise by look" {
+  step = aged(step_of(:salt, :salt, told(each(Manner.all))), 1, each(0..50), [:salt])
+  material = step.act.material else panic("salting takes a material")
+  if step.is_understood() {
+    expect material == :kelp_ash
+  } else {
+    expect material is :chalk | :pearl | :tallow
+  }
+
+  expect step.history.any(dated => dated.change == :replaced(:salt, material))
+}
+
+test "grand steps crowd out dull ones" {
+  calm = villages_where(seed => aged(step_of(:rinse), 10, seed).act.takes_effect())
+  crowded = villages_where(seed => aged(step_of(:rinse), 10, seed, crowding: 8).act.takes_effect())
+  expect crowded < calm
+}
+
+test "people who understand a decayed step may put it right, and others never do" {
+  with_song = step_of(:salt, :chalk, told(:song))
+  with_warning = step_of(:salt, :chalk, told(:warning))
+  expect villages_where(seed => aged(with_song, 10, seed).act.has_fit_material()) > 400
+  expect villages_where(seed => aged(with_warning, 10, seed).act.has_fit_material()) == 0
+}
+
+test "a lost step stays as it was" (generated: Step, seed: Int) {
+  var step = copy generated
+  step.act.scale = :lost
+  expect aged(step, 10, seed, Material.all) == step
+}
