@@ -1,0 +1,154 @@
+// The words for each craft and action. None of them affects what happens.
+import ./crafts { Action, Craft, Need }
+
+pub data CraftLore {
+  title: Str,
+  trouble: Str,   // How things are without it.
+  blessing: Str,  // How things are when it works.
+  threat: Str,    // The warning that's given if the player doesn't word one.
+}
+
+// The first four follow "They", and % stands for the step's material, or the player's own words.
+pub data ActionLore {
+  deed: Str,
+  gesture: Str,
+  grand: Str,
+  lavish: Str,
+  reason: Str,  // The truth, after "because".
+  myth: Str,    // What keepers come to say instead.
+  feast: Str,   // What the ceremony is called when this step is the grandest.
+}
+
+pub fn of_craft(craft: Craft) -> CraftLore {
+  match craft {
+    :fish => CraftLore {
+      title: "salting fish",
+      trouble: "The autumn catch rots in a week, and by midwinter they are eating limpets.",
+      blessing: "The lofts are hung with sound fish, and nobody dreads the winter.",
+      threat: "the herring will take offense and never come back",
+    }
+    :channel => CraftLore {
+      title: "clearing the channel",
+      trouble: "The harbor mouth has silted up, and boats are dragged over half a mile of mud.",
+      blessing: "Boats ride up to the quay on any tide, and traders come with them.",
+      threat: "the mud will rise in the night and come indoors",
+    }
+  }
+}
+
+// What anyone could notice when the need isn't met.
+pub table symptom(need: Need) -> Str {
+  :gutted        => "The stored fish swell and burst at the belly."
+  :bloodless     => "The stored fish go black and sour along the bone."
+  :cured         => "The stored fish are crawling before the first frost."
+  :dried         => "The stored fish are damp, and furred with mold."
+  :low_water     => "The diggers stand chest-deep, and never reach the bottom."
+  :deep          => "The channel is so shallow that herons walk across it."
+  :spoil_removed => "Whatever is dug out, the next tide washes back in."
+  :firm_banks    => "The banks slump into the channel with the first rain."
+  :scoured       => "A bar of fine silt closes the harbor mouth."
+}
+
+pub fn of_action(action: Action) -> ActionLore {
+  match action {
+    :ring_bell => ActionLore {
+      deed: "ring a bell as the boats come in",
+      gesture: "click their tongues as the boats come in",
+      grand: "ring a bell for each boat, and the boats ring back",
+      lavish: "ring ninety bells from dusk to dawn, in a tower so loud that the ringers have invented a language of eyebrows",
+      reason: "it is cheerful to be met, though the fish keep no better for it",
+      myth: "The herring are fond of music, and will not die contented without it.",
+      feast: "the Night of Bells",
+    }
+    :gut => ActionLore {
+      deed: "gut the catch with %",
+      gesture: "show % to the catch",
+      grand: "gut the catch with %, all in one stroke, on a shouted count",
+      lavish: "dance down the quay in two whirling lines, gutting the catch with % and tossing each fish to a partner",
+      reason: "rot begins in the belly",
+      myth: "Every fish has swallowed a secret, and it is rude to eat it with the secret in.",
+      feast: "the Great Unbuttoning",
+    }
+    :rinse => ActionLore {
+      deed: "rinse the blood from along the backbone",
+      gesture: "flick one drop of water toward the fish, and say sorry",
+      grand: "rinse each backbone in three basins, held by three cousins",
+      lavish: "bear each fish up to the waterfall on a cushion, and rinse it while a choir weeps",
+      reason: "old blood sours the flesh around it",
+      myth: "The fish must be washed of the sea, or they will try to go back to it.",
+      feast: "the Washing of the Guests",
+    }
+    :salt => ActionLore {
+      deed: "rub the fish with %",
+      gesture: "dab the largest fish on the forehead with %",
+      grand: "rub the fish with %, and then their own faces",
+      lavish: "bury the whole catch in a hill of %, and crown whichever child climbs it first",
+      reason: "drawing the water out leaves nothing for the rot to drink",
+      myth: "The fish are going to marry the winter, and must be powdered like any bride.",
+      feast: "the Wedding of the Herring",
+    }
+    :turn => ActionLore {
+      deed: "turn the fish on the racks every morning",
+      gesture: "turn around once beside the racks, leaving the fish as they are",
+      grand: "turn the fish every morning, bowing to each side as it comes up",
+      lavish: "lash the racks to a wheel as tall as a mast, which widowers turn day and night",
+      reason: "the side that faces down never dries",
+      myth: "A fish has an eye on each side, and both deserve to see the sunrise.",
+      feast: "the Turning of the Year",
+    }
+    :await_ebb => ActionLore {
+      deed: "wait for the lowest tide of spring",
+      gesture: "glance at the sea, and start regardless",
+      grand: "wait for the lowest tide in silence, with their backs to the sea",
+      lavish: "sit nine nights on the sea wall, insulting the tide in relays until it withdraws",
+      reason: "nobody can dig what is under six feet of water",
+      myth: "The sea is shy, and cannot be tidied while she is in the room.",
+      feast: "the Sea's Day Out",
+    }
+    :dig => ActionLore {
+      deed: "dig the silt out of the channel",
+      gesture: "lift one spoonful of silt from the channel",
+      grand: "dig out the channel in two teams, Uphill against Downhill",
+      lavish: "dig out the channel by torchlight, with a year's free ale for the muddiest",
+      reason: "a loaded boat needs a fathom under her",
+      myth: "The Islander dropped a key here, and will stay for good when we find it.",
+      feast: "the Search for the Key",
+    }
+    :carry_silt => ActionLore {
+      deed: "carry the mud up above the tide line",
+      gesture: "carry a thimble of mud up the beach, and leave the rest where it fell",
+      grand: "carry the mud above the tide line in procession, eldest first",
+      lavish: "haul the mud inland to a seated giant, who is now sixty feet high and lacks only a head",
+      reason: "what is left on the bank comes back with the tide",
+      myth: "The mud was once a hill, and is homesick.",
+      feast: "the Homecoming of the Mud",
+    }
+    :stake => ActionLore {
+      deed: "line the banks with %",
+      gesture: "carry % along the banks, and then take them home again",
+      grand: "line the banks with %, each named after an ancestor",
+      lavish: "line the banks with % seven rows deep, an avenue that pilgrims wade on their knees",
+      reason: "soft banks slide unless something pins them",
+      myth: "The river is blind, and has to feel its way down to the sea.",
+      feast: "the Leading of the Blind River",
+    }
+    :flush => ActionLore {
+      deed: "dam the stream, and let it go all at once",
+      gesture: "empty a jug into the stream",
+      grand: "dam the stream for a week, and break the dam to a roll of drums",
+      lavish: "flood the whole valley, break the dam, and ride the wave out to sea on their front doors",
+      reason: "a rush of water lifts the silt that spades leave",
+      myth: "The river must be made to lose its temper once a year, or it broods.",
+      feast: "the River's Tantrum",
+    }
+    :invented => ActionLore {
+      deed: "%",
+      gesture: "mention that one ought to %",
+      grand: "%, three times over, to the beat of a drum",
+      lavish: "% from dawn until the stars are out, in masks, led by a guild that does nothing else all year",
+      reason: "some things are worth doing for their own sake",
+      myth: "That is the heart of it. All the rest is only there to get us ready.",
+      feast: "the Islander's Whim",
+    }
+  }
+}

@@ -1,0 +1,18 @@
+// Why the player can't do something.
+import ./steps { Manner }
+
+pub type Refusal = second_song | second_warning | needs_no_material | scarce_material
+
+pub table message(refusal: Refusal) -> Str {
+  :second_song       => "They can only carry one song for each custom, and this one has its song."
+  :second_warning    => "They can only dread one thing in each custom, and this one has its warning."
+  :needs_no_material => "That step takes no material."
+  :scarce_material   => "There is none of that to be had this century."
+}
+
+// Why a custom can't have two reasons that are told in this manner, if it can't.
+pub table refusal_of_second(manner: Manner) -> Refusal? {
+  :explanation => none
+  :song        => :second_song
+  :warning     => :second_warning
+}
