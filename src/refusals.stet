@@ -1,9 +1,19 @@
 // Why the player can't do something.
 import ./steps { Manner }
 
-pub type Refusal = second_song | second_warning | needs_no_material | scarce_material
+pub type Refusal =
+  | second_lesson
+  | already_taught
+  | empty_lesson
+  | second_song
+  | second_warning
+  | needs_no_material
+  | scarce_material
 
 pub table message(refusal: Refusal) -> Str {
+  :second_lesson     => "The light is going. There is time for only one lesson on each visit."
+  :already_taught    => "They have a custom for that already."
+  :empty_lesson      => "A lesson needs at least one step."
   :second_song       => "They can only carry one song for each custom, and this one has its song."
   :second_warning    => "They can only dread one thing in each custom, and this one has its warning."
   :needs_no_material => "That step takes no material."

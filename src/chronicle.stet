@@ -1,0 +1,25 @@
+// The village's record of what really happened.
+import ./crafts { Craft }
+import ./lessons { Lesson }
+import ./materials { Material }
+import ./steps { Step }
+
+pub type Event =
+  | taught(Lesson)
+  | shortage(Material)
+  | used_up(Material, by: Craft)  // by a lavish ceremony
+  | plenty(Material)
+  | stopped_working(Craft)
+  | started_working(Craft)
+
+pub data Entry { year: Int, event: Event }
+
+// The step's origin is in the chronicle, and what's recorded there gave rise to this very action.
+pub spec fn descends_from(step: Step, chronicle: [Entry]) -> Bool {
+  match step.origin {
+    :lesson(entry, position) => entry < chronicle.size
+      and chronicle[entry].event is :taught(lesson)
+      and position < lesson.steps.size
+      and lesson.steps[position].action == step.act.action
+  }
+}

@@ -1,0 +1,75 @@
+// What has become of one lesson.
+import random { Rng }
+import ./acts { Act, is_plainly_useful, is_seen_to }
+import ./crafts { Craft, Need }
+import ./lessons { Lesson }
+import ./materials { Supplies }
+import ./steps { Step, Times, is_later_form }
+
+// A step that's no longer performed keeps its place in `steps`, and is marked as lost.
+pub data Custom { craft: Craft, taught_in: Int, steps: List<Step>, good_years: Int = 0 }
+
+// `entry` is the lesson's place in the chronicle.
+pub fn Custom.new(lesson: Lesson, year: Int, entry: Size) -> Custom {
+  claim result.craft == lesson.craft and result.steps.size == lesson.steps.size
+  claim every position, step in result.steps {
+    step.origin == :lesson(entry, position) and step.act.action == lesson.steps[position].action
+  }
+
+  var steps = List<Step>()
+  for position, taught in lesson.steps {
+    steps.push(Step {
+      act: Act { action: taught.action, material: taught.material },
+      origin: :lesson(entry, position),
+      belief: :told(taught.reason),
+    })
+  }
+
+  Custom { craft: lesson.craft, taught_in: year, steps }
+}
+
+pub fn Custom.acts(self) -> List<Act> { @steps.map(step => step.act) }
+
+pub fn Custom.works(self) -> Bool {
+  claim result == every need in Need.all {
+    if need.craft == @craft { is_seen_to(need, @steps.map(step => step.act)) }
+  }
+
+  acts.works(@craft, @acts())
+}
+
+pub fn Custom.unmet_needs(self) -> List<Need> {
+  performed = @acts()
+  @craft.needs().filter(need => not acts.is_met(need, performed))
+}
+
+// Beliefs, origins and histories can be anything at all, and the verdict is the same.
+pub proof fn beliefs_do_not_matter(a: Custom, b: Custom) {
+  require a.craft == b.craft and a.steps.map(step => step.act) == b.steps.map(step => step.act)
+  claim a.works() == b.works()
+}
+
+pub fn Custom.age(edit self, year: Int, supplies: Supplies, edit rng: Rng) {
+  claim @craft == old @craft and @steps.size == (old @steps).size
+  claim every index, step in @steps { is_later_form((old @steps)[index], step) }
+
+  times = Times { year, supplies, crowding: @crowding() }
+  for edit step in @steps { step.age(times, edit rng) }
+}
+
+fn Custom.crowding(self) -> Int {
+  @steps.count(step => step.act.scale == :grand)
+    + 2 * @steps.count(step => step.act.scale == :lavish)
+}
+
+// Each step whose benefit was plain to see is still done, and still does good.
+pub spec fn keeps_plain_benefits(earlier: Custom, later: Custom) -> Bool {
+  later.craft == earlier.craft
+    and later.steps.size >= earlier.steps.size
+    and every index, step in earlier.steps {
+      if is_plainly_useful(step.act) {
+        later.steps[index].act.action == step.act.action
+          and is_plainly_useful(later.steps[index].act)
+      }
+    }
+}

@@ -1,0 +1,146 @@
+// The village through the centuries. Only this module can change its customs or its chronicle.
+import random { Rng }
+import ./chronicle { Entry, Event, descends_from }
+import ./crafts { Craft }
+import ./customs { Custom, keeps_plain_benefits }
+import ./lessons { Lesson }
+import ./materials { Material, Supplies }
+import ./refusals { Refusal }
+import ./steps { happens }
+
+// All chances are percentages, for one decade.
+const shortage_chance = 7
+const using_up_chance = 15
+const plenty_chance = 7
+
+const bare_households = 12  // How many the shore supports when no custom works.
+const households_per_custom = 20
+
+pub type Village {
+  pub readonly seed: Int,
+  pub readonly year: Int = 0,
+  pub readonly households: Int = bare_households,
+  pub readonly customs: List<Custom> = [],
+  pub readonly chronicle: List<Entry> = [],
+  pub readonly supplies: Supplies = Supplies(),
+  rng: Rng,
+}
+  // Every step descends from a taught step or a recorded event.
+  claim every custom in @customs {
+    every step in custom.steps { descends_from(step, @chronicle) }
+  }
+
+pub fn Village.new(seed: Int) -> Village { Village { seed, rng: random.new(seed) } }
+
+pub fn Village.find(self, craft: Craft) -> Size? {
+  @customs.find_where(custom => custom.craft == craft)
+}
+
+pub fn Village.has_taught_today(self) -> Bool { @customs.any(custom => custom.taught_in == @year) }
+
+pub fn Village.refusal_to_teach(self, craft: Craft) -> Refusal? {
+  if @has_taught_today() { return :second_lesson }
+  if @find(craft) is not none { return :already_taught }
+  none
+}
+
+pub fn Village.teach(edit self, lesson: Lesson) {
+  // There's one lesson a visit.
+  claim if (old self).has_taught_today() { fails }
+  claim if succeeds { @has_taught_today() }
+  claim if fails { identical(self, old self) }
+
+  if @refusal_to_teach(lesson.craft) is some(refusal) { fail refusal }
+  if lesson.steps.is_empty() { fail Refusal.empty_lesson }
+
+  custom = Custom(lesson, @year, @chronicle.size)
+  @record(@year, :taught(lesson))
+  @customs.push(custom)
+}
+
+pub fn Village.pass_century(edit self) {
+  claim @year == old @year + 100
+  claim all_keep_plain_benefits(old @customs, @customs)
+
+  for decade in 0..10 {
+    invariant @year == old @year and all_keep_plain_benefits(old @customs, @customs)
+
+    year = @year + 10 * decade + @rng.between(1, 9)
+    @change_supplies(year)
+    for index in 0..@customs.size {
+      invariant @year == old @year and all_keep_plain_benefits(old @customs, @customs)
+
+      @age_custom(index, year)
+    }
+
+    @change_households()
+  }
+
+  @year += 100
+}
+
+spec fn all_keep_plain_benefits(earlier: [Custom], later: [Custom]) -> Bool {
+  later.size == earlier.size
+    and every index, custom in earlier { keeps_plain_benefits(custom, later[index]) }
+}
+
+fn Village.age_custom(edit self, index: Size, year: Int) {
+  require index < @customs.size
+  claim @year == old @year and all_keep_plain_benefits(old @customs, @customs)
+
+  worked = @customs[index].works()
+  @customs[index].age(year, @supplies, edit @rng)
+
+  craft = @customs[index].craft
+  works = @customs[index].works()
+  if works { @customs[index].good_years += 10 }
+  if worked and not works { @record(year, :stopped_working(craft)) }
+  if works and not worked { @record(year, :started_working(craft)) }
+}
+
+fn Village.change_supplies(edit self, year: Int) {
+  claim @year == old @year and @customs == old @customs
+
+  for material in Material.all {
+    if not @supplies.has(material) {
+      if happens(plenty_chance, edit @rng) {
+        @supplies.restock(material)
+        @record(year, :plenty(material))
+      }
+    } else if material.is_precious
+        and cause_of_shortage(@customs, material, edit @rng) is some(cause) {
+      @supplies.run_out(material)
+      @record(year, cause)
+    }
+  }
+}
+
+// Nobody records a shortage of something that no custom uses.
+fn cause_of_shortage(customs: [Custom], material: Material, edit rng: Rng) -> Event? {
+  var is_used = false
+  for custom in customs {
+    for step in custom.steps {
+      if step.act.material != material or not step.act.is_performed() { continue }
+      is_used = true
+      if step.act.scale == :lavish and happens(using_up_chance, edit rng) {
+        return :used_up(material, custom.craft)
+      }
+    }
+  }
+
+  if is_used and happens(shortage_chance, edit rng) { :shortage(material) } else { none }
+}
+
+// The village moves a quarter of the way to the size that its working customs can support.
+fn Village.change_households(edit self) {
+  gap = bare_households
+    + households_per_custom * @customs.count(custom => custom.works())
+    - @households
+  @households += gap.sign() * gap.abs().ceil_div(4)
+}
+
+fn Village.record(edit self, year: Int, take event: Event) {
+  claim @chronicle == old @chronicle + [Entry { year, event: old event }]
+
+  @chronicle.push(Entry { year, event })
+}
