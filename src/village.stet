@@ -3,10 +3,10 @@ import random { Rng }
 import ./chronicle { Entry, Event, descends_from }
 import ./crafts { Craft }
 import ./customs { Custom, keeps_plain_benefits }
-import ./lessons { Lesson }
+import ./lessons { Lesson, TaughtStep }
 import ./materials { Material, Supplies }
 import ./refusals { Refusal }
-import ./steps { happens }
+import ./steps { Step, happens }
 
 // All chances are percentages, for one decade.
 const shortage_chance = 7
@@ -34,6 +34,13 @@ pub fn Village.new(seed: Int) -> Village { Village { seed, rng: random.new(seed)
 
 pub fn Village.find(self, craft: Craft) -> Size? {
   @customs.find_where(custom => custom.craft == craft)
+}
+
+// Looks up one of this village's steps in the lesson that it came from.
+pub fn Village.as_taught(self, step: Step) -> read TaughtStep? {
+  :lesson(entry, position) = step.origin
+  :taught(lesson) = @chronicle[entry].event else panic("a step descends from its origin")
+  lesson.steps[position]
 }
 
 pub fn Village.has_taught_today(self) -> Bool { @customs.any(custom => custom.taught_in == @year) }

@@ -1,0 +1,78 @@
+// What the player sees on watching a ceremony.
+import ./customs { Custom }
+import ./lessons { TaughtStep }
+import ./lore
+import ./materials { Material }
+import ./names
+import ./page { Page }
+import ./steps { Step }
+import ./village { Village }
+
+pub fn watch(edit page: Page, village: Village, custom: Custom) {
+  page.heading(title(village, custom))
+  page.item("", introduction(village, custom))
+  page.gap()
+  for index, step in custom.steps { page.numbered(index + 1, performance(village, step)) }
+  page.paragraph(verdict(custom))
+}
+
+// A ceremony is named for its grandest step, and a step with a story breaks a tie.
+pub fn title(village: Village, custom: Custom) -> Text {
+  plain_title = lore.of_craft(custom.craft).title
+  if custom.taught_in == village.year { return plain_title }
+
+  grandest = custom.steps.max_by(step => (Int(step.act.scale), step.belief == :myth))
+  if grandest is some(step) and step.act.is_performed() {
+    lore.of_action(step.act.action).feast
+  } else {
+    "the lost art of {plain_title}"
+  }
+}
+
+fn introduction(village: Village, custom: Custom) -> Text {
+  keeper = names.person(village.seed, village.year, :keeper(custom.craft))
+  age = village.year - custom.taught_in
+  if age == 0 { return "{keeper} runs through today's lesson for you." }
+
+  origin = "You taught it {age.with_commas()} years ago, as {lore.of_craft(custom.craft).title}."
+  if custom.steps.any(step => step.act.is_performed()) {
+    "{origin} {keeper} is its keeper now, and gives the sign to begin."
+  } else {
+    "{origin} {keeper} still has the title of keeper, but no duties."
+  }
+}
+
+fn performance(village: Village, step: Step) -> Text {
+  words = lore.of_action(step.act.action)
+  sentence = match step.act.scale {
+    :lost => "(There is a gap here. Nobody is left to {words.deed}.)"
+    :gesture => "They {words.gesture}."
+    :skimped => "Hurriedly, with nobody watching, they {words.deed}."
+    :plain => "They {words.deed}."
+    :grand => "They {words.grand}."
+    :lavish => "They {words.lavish}."
+  }
+
+  filled(sentence, step.act.material, own_words(village, step))
+}
+
+pub fn verdict(custom: Custom) -> Text {
+  if custom.works() { return "It works. {lore.of_craft(custom.craft).blessing}" }
+
+  "It does not work. {custom.unmet_needs().map(need => lore.symptom(need)).join(" ")}"
+}
+
+// The step in plain words, with the material that it has now.
+pub fn deed(village: Village, step: Step) -> Text {
+  filled(lore.of_action(step.act.action).deed, step.act.material, own_words(village, step))
+}
+
+pub fn taught_deed(step: TaughtStep) -> Text {
+  filled(lore.of_action(step.action).deed, step.material, step.own_words)
+}
+
+fn own_words(village: Village, step: Step) -> Text { village.as_taught(step)?.own_words else "" }
+
+fn filled(form: Str, material: Material?, own_words: Str) -> Text {
+  form.replace("%", material?.label else own_words)
+}

@@ -1,0 +1,50 @@
+import ./lessons { Lesson }
+
+fn village_with_fish() -> Village {
+  var village = Village(1), lesson = Lesson(:fish, village.supplies)
+  lesson.invent("bow 100% to the gulls")
+  village.teach(lesson)
+  village
+}
+
+fn watched(village: Village, custom: Custom) -> Text {
+  var page = Page()
+  watch(edit page, village, custom)
+  page.lines.join(" ").words().list().join(" ")
+}
+
+test "on the first day it's just a routine" {
+  village = village_with_fish()
+  text = watched(village, village.customs[0])
+  expect text.starts_with("SALTING FISH")
+  expect text.contains("4. They rub the fish with sea salt.")
+  expect text.contains("6. They bow 100% to the gulls. It works.")
+}
+
+test "a ceremony shows each step as it's now done, and what goes wrong" {
+  var village = village_with_fish(), custom = copy village.customs[0]
+  village.pass_century()
+  custom.steps[1].act.scale = :skimped
+  custom.steps[2].act.scale = :lost
+  custom.steps[3].act.scale = :lavish
+  custom.steps[3].act.material = :chalk
+  custom.steps[4].act.scale = :gesture
+
+  text = watched(village, custom)
+  expect text.starts_with(
+    "THE WEDDING OF THE HERRING You taught it 100 years ago, as salting fish."
+  )
+  expect text.contains("2. Hurriedly, with nobody watching, they gut the catch with iron knives.")
+  expect text.contains("3. (There is a gap here. Nobody is left to rinse")
+  expect text.contains("4. They bury the whole catch in a hill of chalk")
+  expect text.contains("5. They turn around once beside the racks")
+  expect text.contains("It does not work. The stored fish go black")
+  expect text.contains("crawling") and text.contains("mold") and not text.contains("burst")
+}
+
+test "a ceremony with nothing left is a lost art" {
+  var village = village_with_fish(), custom = copy village.customs[0]
+  village.pass_century()
+  for edit step in custom.steps { step.act.scale = :lost }
+  expect title(village, custom) == "the lost art of salting fish"
+}
