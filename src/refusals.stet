@@ -2,6 +2,11 @@
 import ./steps { Manner }
 
 pub type Refusal =
+  | unknown_command
+  | unknown_craft
+  | not_taught
+  | lesson_open
+  | no_lesson_open
   | second_lesson
   | already_taught
   | empty_lesson
@@ -11,6 +16,11 @@ pub type Refusal =
   | scarce_material
 
 pub table message(refusal: Refusal) -> Str {
+  :unknown_command   => "Nobody knows what you mean. Type help for the commands."
+  :unknown_craft     => "Which craft? Type look for their names, and then something like: teach fish."
+  :not_taught        => "You have never taught them that."
+  :lesson_open       => "You are in the middle of a lesson. Type done to teach it, or cancel."
+  :no_lesson_open    => "That is for a lesson, and you have not begun one."
   :second_lesson     => "The light is going. There is time for only one lesson on each visit."
   :already_taught    => "They have a custom for that already."
   :empty_lesson      => "A lesson needs at least one step."

@@ -1,0 +1,86 @@
+// Answers the player a line at a time. It uses no ports.
+import ./commands { Command }
+import ./lessons { Lesson }
+import ./festivals
+import ./page { Page }
+import ./refusals { Refusal }
+import ./scenes
+import ./village { Village }
+
+pub type Game {
+  pub readonly village: Village,
+  pub readonly is_over: Bool = false,
+  draft: Lesson? = none,  // The lesson that's being prepared.
+}
+
+pub fn Game.new(seed: Int) -> Game { Game { village: Village(seed) } }
+
+pub fn Game.opening(self) -> Page {
+  var page = Page()
+  scenes.opening(edit page, @village)
+  page
+}
+
+pub fn Game.answer(edit self, line: [u8]) -> Page {
+  var page = Page()
+  {
+    if commands.parse(line) is some(command) { @obey(command, edit page) }
+  } catch refusal {
+    page.paragraph(refusals.message(refusal))
+  }
+
+  page
+}
+
+fn Game.obey(edit self, command: Command, edit page: Page) {
+  if command == :help { return scenes.help(edit page) }
+  if command == :quit {
+    @is_over = true
+    return scenes.farewell(edit page, @village)
+  }
+
+  if @draft is some(draft) {
+    @obey_in_lesson(draft, command, edit page)
+  } else {
+    @obey_on_shore(command, edit page)
+  }
+}
+
+fn Game.obey_on_shore(edit self, command: Command, edit page: Page) {
+  match command {
+    :look => scenes.shore(edit page, @village)
+    :teach(craft) => {
+      if @village.refusal_to_teach(craft) is some(refusal) { fail refusal }
+      draft = Lesson(craft, @village.supplies)
+      scenes.lesson(edit page, draft)
+      @draft = draft
+    }
+    :watch(craft) => {
+      index = @village.find(craft) else fail Refusal.not_taught
+      festivals.watch(edit page, @village, @village.customs[index])
+    }
+    :sleep => {
+      earlier_households = @village.households
+      @village.pass_century()
+      scenes.arrival(edit page, @village, earlier_households)
+    }
+    else => fail Refusal.no_lesson_open
+  }
+}
+
+fn Game.obey_in_lesson(edit self, draft: Lesson, command: Command, edit page: Page) {
+  match command {
+    :look => scenes.lesson(edit page, draft)
+    :done => {
+      @village.teach(draft)
+      @draft = none
+      index = @village.find(draft.craft) else panic("the craft has just been taught")
+      scenes.after_lesson(edit page, @village, @village.customs[index])
+    }
+    :cancel => {
+      @draft = none
+      scenes.shore(edit page, @village)
+    }
+    else => fail Refusal.lesson_open
+  }
+}

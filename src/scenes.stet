@@ -1,0 +1,124 @@
+// The parts of a visit that happen outside any ceremony.
+import ./crafts { Craft }
+import ./customs { Custom }
+import ./festivals
+import ./lessons { Lesson }
+import ./lore
+import ./names
+import ./page { Page, capitalized }
+import ./steps { Reason }
+import ./village { Village }
+
+pub fn opening(edit page: Page, village: Village) {
+  page.heading("Once Every Hundred Years")
+  page.paragraph(
+    "Your island comes up out of the sea for one day in each century. This morning there is smoke on the mainland: people have settled there, and call the place {names.village(village.seed)}. They are not doing well. You know a few things that would help, and have time to teach one."
+  )
+  shore(edit page, village)
+}
+
+// `earlier_households` is how many there were on the last visit.
+pub fn arrival(edit page: Page, village: Village, earlier_households: Int) {
+  page.paragraph("You row home, and the sea closes over your roof.")
+  page.heading("The year {village.year.with_commas()}")
+  change = if village.households > earlier_households {
+    "up from {earlier_households}"
+  } else if village.households < earlier_households {
+    "down from {earlier_households}"
+  } else {
+    "just as before"
+  }
+
+  page.paragraph(
+    "The island rises, streaming. You count {village.households} chimneys in {names.village(village.seed)}, {change}."
+  )
+  shore(edit page, village)
+}
+
+pub fn shore(edit page: Page, village: Village) {
+  if not village.customs.is_empty() { page.paragraph("You can watch:") }
+  for custom in village.customs {
+    page.item(label(custom.craft), "{capitalized(festivals.title(village, custom))}.")
+  }
+
+  untaught = Craft.all.filter(craft => village.find(craft) is none)
+  if not untaught.is_empty() and not village.has_taught_today() {
+    page.paragraph("You can teach:")
+    for craft in untaught { page.item(label(craft), lore.of_craft(craft).trouble) }
+  }
+
+  page.paragraph(suggestion(village, untaught))
+}
+
+fn label(craft: Craft) -> Text { "  {craft.name}".pad_end(11) }
+
+fn suggestion(village: Village, untaught: [Craft]) -> Text {
+  var options = List<Text>()
+  if village.customs.last() is some(custom) { options.push("watch {custom.craft.name}") }
+  if untaught.first() is some(craft) and not village.has_taught_today() {
+    options.push("teach {craft.name}")
+  }
+
+  "[{options.join(" | ")} | sleep | help]"
+}
+
+pub fn lesson(edit page: Page, draft: Lesson) {
+  page.heading("A lesson in {lore.of_craft(draft.craft).title}")
+  for index, step in draft.steps {
+    page.numbered(index + 1, "{capitalized(festivals.taught_deed(step))}, {clause(step.reason)}.")
+  }
+
+  page.paragraph("[done | cancel]")
+}
+
+fn clause(reason: Reason) -> Text {
+  match reason.manner {
+    :explanation => "because {reason.words}"
+    :song => "and sing: \"{reason.words}\""
+    :warning => "or else {reason.words}"
+  }
+}
+
+pub fn after_lesson(edit page: Page, village: Village, custom: Custom) {
+  pupil = names.person(village.seed, village.year, :keeper(custom.craft))
+  page.paragraph(
+    "You go through it until the light turns. {pupil} says it back to you, word for word, and promises that nothing will ever be changed."
+  )
+  page.paragraph(festivals.verdict(custom))
+  shore(edit page, village)
+}
+
+pub fn farewell(edit page: Page, village: Village) {
+  page.heading("What you leave behind")
+  page.item(
+    "",
+    "{names.village(village.seed)} has {village.households} households in the year {village.year.with_commas()}.",
+  )
+  page.gap()
+  for custom in village.customs { page.item(label(custom.craft), legacy(village, custom)) }
+  page.paragraph(
+    "The island goes down. To meet these people again, start with --seed {village.seed}."
+  )
+}
+
+fn legacy(village: Village, custom: Custom) -> Text {
+  title = capitalized(festivals.title(village, custom))
+  age = village.year - custom.taught_in
+  if age == 0 { return "{title} was taught today, and you will never know." }
+
+  ending = if custom.works() { "It works today" } else { "It does not work today" }
+  "{title} has done its job for {custom.good_years.with_commas()} of its {age.with_commas()} years. {ending}."
+}
+
+pub fn help(edit page: Page) {
+  page.paragraph("On each visit:")
+  entry(edit page, "look", "See what you can watch and teach.")
+  entry(edit page, "teach CRAFT", "Prepare the day's one lesson. End with done, or cancel.")
+  entry(edit page, "watch CRAFT", "See what a lesson has become, and whether it works.")
+  entry(edit page, "sleep", "Go under for a hundred years.")
+  entry(edit page, "quit", "End the game, and see what you leave behind.")
+}
+
+fn entry(edit page: Page, command: Str, meaning: Str) {
+  page.item("  {command}".pad_end(21), meaning)
+}
