@@ -1,9 +1,28 @@
 // Reads what the player typed.
 import unicode
 import ./crafts { Craft }
+import ./materials { Material }
 import ./refusals { Refusal }
+import ./steps { Manner }
 
-pub type Command = help | look | teach(Craft) | done | cancel | watch(Craft) | sleep | quit
+// A step's number is the one that's shown, and hasn't been checked. Empty words mean the usual
+// ones.
+pub type Command =
+  | help
+  | look
+  | teach(Craft)
+  | watch(Craft)
+  | sleep
+  | quit
+  | give_reason(number: Int, manner: Manner, words: Text)
+  | drop(number: Int)
+  | list_materials(number: Int)
+  | use_material(number: Int, material: Material)
+  | invent(words: Text)
+  | done
+  | cancel
+
+const ending_marks = ascii_set(" .,:;!")
 
 // Returns none for a blank line.
 pub fn parse(line: [u8]) -> Command? {
@@ -17,6 +36,12 @@ pub fn parse(line: [u8]) -> Command? {
     "look" => :look
     "teach" => :teach(craft_in(rest))
     "watch" => :watch(craft_in(rest))
+    "explain" => give_reason(:explanation, rest)
+    "sing" => give_reason(:song, rest)
+    "warn" => give_reason(:warning, rest)
+    "drop" => :drop(number_in(rest))
+    "use" => use_material(rest)
+    "add" => invent(rest)
     "done" => alone(:done, rest)
     "cancel" => alone(:cancel, rest)
     "sleep" => alone(:sleep, rest)
@@ -48,4 +73,45 @@ fn craft_in(text: Str) -> Craft {
   }
 
   fail Refusal.unknown_craft
+}
+
+fn number_in(text: Str) -> Int {
+  text.trim_chars(ending_marks).to_int() else fail Refusal.unknown_step
+}
+
+fn give_reason(manner: Manner, text: Str) -> Command {
+  (number, after) = text.cut(' ')
+  var words = phrase(after else "")
+
+  // The game supplies the joining word itself.
+  for joiner in ["because ", "or else ", "lest "] {
+    if words.lower_ascii().starts_with(joiner) { words = words[joiner.size..] }
+  }
+
+  :give_reason(number_in(number), manner, words)
+}
+
+fn use_material(text: Str) -> Command {
+  (number, after) = text.cut(' ')
+  name = after else return :list_materials(number_in(number))
+
+  // Any whole words of a label will do, if they fit only one.
+  wanted = " {name.lower_ascii()} "
+  [material] = Material.all.filter(each => " {each.label} ".contains(wanted))
+    else fail Refusal.unknown_material
+  :use_material(number_in(number), material)
+}
+
+// The words go in the middle of sentences, as in "They bow to the gulls".
+fn invent(text: Str) -> Command {
+  words = phrase(text)
+  if words.is_empty() { fail Refusal.no_words }
+  first = unicode.first_graphemes(words, 1)
+  :invent(unicode.lower(first) + words[first.size..])
+}
+
+// Leaves out what would clash with the punctuation that the game puts around the words.
+fn phrase(text: Str) -> Str {
+  unquoted = text.strip_prefix("\"")?.strip_suffix("\"") else text
+  unquoted.trim_chars(ending_marks)
 }

@@ -11,6 +11,25 @@ test "what isn't understood is refused" {
   expect parse("watch paint dry") fails :unknown_craft
 }
 
+test "the player's words are kept, without their wrapping" {
+  expect parse("explain 2 Because Rot hides there.")
+    == :give_reason(2, :explanation, "Rot hides there")
+  expect parse("sing 2: \"Hey, ho!\"") == :give_reason(2, :song, "Hey, ho")
+  expect parse("warn 2") == :give_reason(2, :warning, "")
+  expect parse("add Bow to Émile\u{1b}.") == :invent("bow to Émile")
+  expect parse("add ...") fails :no_words
+  expect parse("drop two") fails :unknown_step
+  expect parse("drop 99999999999999999999") fails :unknown_step
+}
+
+test "a material goes by any words that name only it" {
+  material = each(Material.all)
+  expect parse("use 4 {material.label}") == :use_material(4, material)
+  expect parse("use 4 Kelp") == :use_material(4, :kelp_ash)
+  expect parse("use 4 bog") fails :unknown_material
+  expect parse("use 4") == :list_materials(4)
+}
+
 test "nothing unsafe to print gets through" (line: List<u8>) {
   expect not tidied(line).char_list().any(char => char.is_unsafe_to_print())
 }

@@ -2,6 +2,7 @@
 import ./commands { Command }
 import ./lessons { Lesson }
 import ./festivals
+import ./materials { Supplies }
 import ./page { Page }
 import ./refusals { Refusal }
 import ./scenes
@@ -52,6 +53,7 @@ fn Game.obey_on_shore(edit self, command: Command, edit page: Page) {
     :teach(craft) => {
       if @village.refusal_to_teach(craft) is some(refusal) { fail refusal }
       draft = Lesson(craft, @village.supplies)
+      if @village.customs.is_empty() { scenes.advice_on_lessons(edit page) }
       scenes.lesson(edit page, draft)
       @draft = draft
     }
@@ -71,6 +73,11 @@ fn Game.obey_on_shore(edit self, command: Command, edit page: Page) {
 fn Game.obey_in_lesson(edit self, draft: Lesson, command: Command, edit page: Page) {
   match command {
     :look => scenes.lesson(edit page, draft)
+    :list_materials(number) => {
+      step = draft.steps[index_of(number, draft.steps.size)]
+      virtue = step.action.virtue else fail Refusal.needs_no_material
+      scenes.materials_for(edit page, virtue, @village.supplies)
+    }
     :done => {
       @village.teach(draft)
       @draft = none
@@ -81,6 +88,30 @@ fn Game.obey_in_lesson(edit self, draft: Lesson, command: Command, edit page: Pa
       @draft = none
       scenes.shore(edit page, @village)
     }
+    else => {
+      changed = revised(draft, command, @village.supplies)
+      scenes.lesson(edit page, changed)
+      @draft = changed
+    }
+  }
+}
+
+fn revised(take draft: Lesson, command: Command, supplies: Supplies) -> Lesson {
+  size = draft.steps.size
+  match command {
+    :give_reason(number, manner, words) => draft.give_reason(index_of(number, size), manner, words)
+    :use_material(number, material) =>
+      draft.choose_material(index_of(number, size), material, supplies)
+    :drop(number) => _ = draft.steps.remove(index_of(number, size))
+    :invent(words) => draft.invent(words)
     else => fail Refusal.lesson_open
   }
+
+  draft
+}
+
+// Steps are shown with numbers that start at 1.
+fn index_of(number: Int, step_count: Size) -> Size {
+  if not 1 <= number <= step_count { fail Refusal.unknown_step }
+  number - 1
 }

@@ -25,3 +25,27 @@ test "the shore offers only what can be done" {
   expect game.say("teach fish; done").ends_with("[watch fish | sleep | help]")
   expect game.say("sleep").ends_with("[watch fish | teach channel | sleep | help]")
 }
+
+test "a lesson is taught as the player revised it" {
+  var game = Game(1)
+  draft =
+    game.say("teach fish; drop 1; sing 2 out with the red; warn 3; use 3 chalk; add hop twice")
+  expect draft.contains(
+    "2. Rinse the blood from along the backbone, and sing: \"out with the red\"."
+  )
+  expect draft.contains("3. Rub the fish with chalk, or else the herring will take offense")
+  expect draft.contains("5. Hop twice, because")
+  expect game.say("done").contains("It does not work. The stored fish are crawling")
+  expect game.say("watch fish").contains("5. They hop twice.")
+}
+
+test "a revision that's refused leaves the lesson alone" {
+  var game = Game(1)
+  before = game.say("teach fish; sing 2")
+  expect game.say(each("drop 0", "drop 6", "use -1", "explain 9"))
+    == refusals.message(:unknown_step)
+  expect game.say("sing 3") == refusals.message(:second_song)
+  expect game.say("use 1") == refusals.message(:needs_no_material)
+  expect game.say("use 4").contains("sea salt Precious")
+  expect game.say("look") == before
+}

@@ -4,6 +4,9 @@ import ./steps { Manner }
 pub type Refusal =
   | unknown_command
   | unknown_craft
+  | unknown_step
+  | unknown_material
+  | no_words
   | not_taught
   | lesson_open
   | no_lesson_open
@@ -18,6 +21,9 @@ pub type Refusal =
 pub table message(refusal: Refusal) -> Str {
   :unknown_command   => "Nobody knows what you mean. Type help for the commands."
   :unknown_craft     => "Which craft? Type look for their names, and then something like: teach fish."
+  :unknown_step      => "Which step? Give one of the numbers in the list."
+  :unknown_material  => "Which material? Type use and the step's number to see what there is."
+  :no_words          => "Add what? Try something like: add bow to the gulls."
   :not_taught        => "You have never taught them that."
   :lesson_open       => "You are in the middle of a lesson. Type done to teach it, or cancel."
   :no_lesson_open    => "That is for a lesson, and you have not begun one."

@@ -4,6 +4,7 @@ import ./customs { Custom }
 import ./festivals
 import ./lessons { Lesson }
 import ./lore
+import ./materials { Material, Supplies, Virtue }
 import ./names
 import ./page { Page, capitalized }
 import ./steps { Reason }
@@ -68,7 +69,29 @@ pub fn lesson(edit page: Page, draft: Lesson) {
     page.numbered(index + 1, "{capitalized(festivals.taught_deed(step))}, {clause(step.reason)}.")
   }
 
-  page.paragraph("[done | cancel]")
+  page.paragraph("[done | explain N | sing N | warn N | use N | drop N | add WORDS | help]")
+}
+
+pub fn advice_on_lessons(edit page: Page) {
+  page.paragraph(
+    "You can teach it as it stands, or change how you tell it. Reasons are soon forgotten, and dull steps follow them, but you may put one reason to a song and make one a warning."
+  )
+}
+
+pub fn materials_for(edit page: Page, virtue: Virtue, supplies: Supplies) {
+  page.paragraph("What would do the job:")
+  for material in Material.all {
+    if material.virtue != virtue { continue }
+    remark = if not supplies.has(material) {
+      "There is none to be had this century."
+    } else if material.is_precious {
+      "Precious: the step may grow, and the supply may fail."
+    } else {
+      "Humble: it never runs out, but impresses nobody."
+    }
+
+    page.item("  {material.label}".pad_end(18), remark)
+  }
 }
 
 fn clause(reason: Reason) -> Text {
@@ -117,6 +140,26 @@ pub fn help(edit page: Page) {
   entry(edit page, "watch CRAFT", "See what a lesson has become, and whether it works.")
   entry(edit page, "sleep", "Go under for a hundred years.")
   entry(edit page, "quit", "End the game, and see what you leave behind.")
+
+  page.paragraph("In a lesson, where N is a step's number:")
+  entry(
+    edit page,
+    "explain N [WORDS]",
+    "Give the true reason, in your own words if you like. While they remember it, they keep the step up and replace a material with one that works.",
+  )
+  entry(
+    edit page,
+    "sing N [WORDS]",
+    "The same, as a song, which lasts far longer. A custom can have one.",
+  )
+  entry(
+    edit page,
+    "warn N [WORDS]",
+    "Give a threat in place of the reason. It lasts, and makes the step impressive, but they replace a material with whatever looks like it. A custom can have one.",
+  )
+  entry(edit page, "use N [MATERIAL]", "Choose the step's material, or list those that work.")
+  entry(edit page, "drop N", "Leave the step out.")
+  entry(edit page, "add WORDS", "Add a flourish of your own, such as: add bow to the gulls.")
 }
 
 fn entry(edit page: Page, command: Str, meaning: Str) {
