@@ -37,3 +37,14 @@ test "a benefit is only plain while there is one" {
   expect not Act { action: :gut, material: :reeds }.has_plain_benefit()
   expect not Act { action: :salt, material: :salt }.has_plain_benefit()
 }
+
+test "smoke can stand in for salt, and a night in the sea undoes the drying" {
+  var acts = as_taught(:fish)
+  acts[3].material = :chalk
+  acts.push(Act { action: :smoke, material: none })
+  expect works(:fish, acts)
+  acts.push(Act { action: :return_to_sea, material: none })
+  expect not works(:fish, acts)
+  acts[6].scale = :gesture
+  expect works(:fish, acts)
+}

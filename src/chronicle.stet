@@ -1,11 +1,12 @@
 // The village's record of what really happened.
-import ./crafts { Craft }
+import ./crafts { Craft, Incident }
 import ./lessons { Lesson }
 import ./materials { Material }
 import ./steps { Step }
 
 pub type Event =
   | taught(Lesson)
+  | befell(Incident, during: Craft)
   | shortage(Material)
   | used_up(Material, by: Craft)  // by a lavish ceremony
   | plenty(Material)
@@ -21,5 +22,8 @@ pub spec fn descends_from(step: Step, chronicle: [Entry]) -> Bool {
       and chronicle[entry].event is :taught(lesson)
       and position < lesson.steps.size
       and lesson.steps[position].action == step.act.action
+    :incident(entry) => entry < chronicle.size
+      and chronicle[entry].event is :befell(incident, _)
+      and incident.action == step.act.action
   }
 }

@@ -23,20 +23,42 @@ pub type Effect = meets(Need) | spoils(Need) | idle
 // for. It's visible if anyone can see the good that it does, there and then.
 pub table Action | craft: Craft? | effect: Effect | virtue: Virtue? | is_showy: Bool
     | is_visible: Bool {
-  ring_bell  | :fish    | :idle                  | none   | true  | false
-  gut        | :fish    | :meets(:gutted)        | :cuts  | false | true
-  rinse      | :fish    | :meets(:bloodless)     | none   | false | false
-  salt       | :fish    | :meets(:cured)         | :cures | false | false
-  turn       | :fish    | :meets(:dried)         | none   | false | false
-  await_ebb  | :channel | :meets(:low_water)     | none   | false | true
-  dig        | :channel | :meets(:deep)          | none   | false | true
-  carry_silt | :channel | :meets(:spoil_removed) | none   | false | false
-  stake      | :channel | :meets(:firm_banks)    | :holds | false | false
-  flush      | :channel | :meets(:scoured)       | none   | true  | false
+  ring_bell     | :fish    | :idle                  | none   | true  | false
+  gut           | :fish    | :meets(:gutted)        | :cuts  | false | true
+  rinse         | :fish    | :meets(:bloodless)     | none   | false | false
+  salt          | :fish    | :meets(:cured)         | :cures | false | false
+  turn          | :fish    | :meets(:dried)         | none   | false | false
+  await_ebb     | :channel | :meets(:low_water)     | none   | false | true
+  dig           | :channel | :meets(:deep)          | none   | false | true
+  carry_silt    | :channel | :meets(:spoil_removed) | none   | false | false
+  stake         | :channel | :meets(:firm_banks)    | :holds | false | false
+  flush         | :channel | :meets(:scoured)       | none   | true  | false
+  // These begin with an incident.
+  smoke         | none     | :meets(:cured)         | none   | true  | false
+  return_to_sea | none     | :spoils(:dried)        | none   | true  | false
+  sift_mud      | none     | :meets(:spoil_removed) | none   | true  | false
+  cast_stones   | none     | :spoils(:deep)         | none   | true  | false
+  point_at_sky  | none     | :idle                  | none   | true  | false
+  follow_goose  | none     | :idle                  | none   | true  | false
+  await_sneeze  | none     | :idle                  | none   | false | false
+  set_chair     | none     | :idle                  | none   | true  | false
   // A step that the player made up. It has no practical effect.
-  invented   | none     | :idle                  | none   | true  | false
+  invented      | none     | :idle                  | none   | true  | false
 }
 
 pub fn Craft.needs(self) -> List<Need> { Need.all.filter(need => need.craft == self) }
 
 pub fn Craft.actions(self) -> List<Action> { Action.all.filter(action => action.craft == self) }
+
+// Something that can happen during a ceremony, and be repeated ever after as its `action`. One with
+// a `craft` can only happen there. The new step opens the ceremony, or else comes at its end.
+pub table Incident | action: Action | craft: Craft? | opens: Bool {
+  shed_fire        | :smoke         | :fish         | false
+  lost_boat        | :return_to_sea | :fish         | false
+  lost_ring        | :sift_mud      | :channel      | false
+  drowning         | :cast_stones   | :channel      | false
+  comet            | :point_at_sky  | none          | true
+  goose            | :follow_goose  | none          | true
+  sneeze           | :await_sneeze  | none          | true
+  queen            | :set_chair     | none          | false
+}

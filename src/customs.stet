@@ -1,7 +1,7 @@
 // What has become of one lesson.
 import random { Rng }
 import ./acts { Act, is_plainly_useful, is_seen_to }
-import ./crafts { Craft, Need }
+import ./crafts { Action, Craft, Incident, Need }
 import ./lessons { Lesson }
 import ./materials { Supplies }
 import ./steps { Step, Times, is_later_form }
@@ -49,12 +49,31 @@ pub proof fn beliefs_do_not_matter(a: Custom, b: Custom) {
   claim a.works() == b.works()
 }
 
-pub fn Custom.age(edit self, year: Int, supplies: Supplies, edit rng: Rng) {
+pub fn Custom.age(edit self, year: Int, supplies: Supplies, gossip: Incident?, edit rng: Rng) {
   claim @craft == old @craft and @steps.size == (old @steps).size
   claim every index, step in @steps { is_later_form((old @steps)[index], step) }
 
-  times = Times { year, supplies, crowding: @crowding() }
+  times = Times { year, supplies, crowding: @crowding(), gossip }
   for edit step in @steps { step.age(times, edit rng) }
+}
+
+pub fn Custom.performs(self, action: Action) -> Bool {
+  @steps.any(step => step.act.action == action and step.act.is_performed())
+}
+
+// Starts repeating the incident that's at `entry` in the chronicle.
+pub fn Custom.adopt(edit self, incident: Incident, entry: Size) {
+  claim keeps_plain_benefits(old self, self)
+
+  act = Act { action: incident.action, material: none }
+  step = Step { act, origin: :incident(entry), belief: :memory }
+  if @steps.find_where(
+    earlier => earlier.act.action == act.action and not earlier.act.is_performed()
+  ) is some(index) {
+    @steps[index] = step
+  } else {
+    @steps.push(step)
+  }
 }
 
 fn Custom.crowding(self) -> Int {

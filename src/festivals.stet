@@ -12,8 +12,27 @@ pub fn watch(edit page: Page, village: Village, custom: Custom) {
   page.heading(title(village, custom))
   page.item("", introduction(village, custom))
   page.gap()
-  for index, step in custom.steps { page.numbered(index + 1, performance(village, step)) }
+  for place, index in program(village, custom) {
+    page.numbered(place + 1, performance(village, custom.steps[index]))
+  }
+
   page.paragraph(verdict(custom))
+}
+
+// The indexes of the steps that the player is shown, in the order of the ceremony. A lost step is
+// shown only if the player taught it, or it was lost since the last visit.
+pub fn program(village: Village, custom: Custom) -> List<Size> {
+  var shown = List<Size>()
+  for index, step in custom.steps {
+    has_news = step.history.last() is some(dated) and dated.year > village.year - 100
+    if step.act.is_performed() or step.origin is :lesson(..) or has_news { shown.push(index) }
+  }
+
+  shown.sorted_by(index => match village.incident_behind(custom.steps[index]) {
+    some((incident, _)) if incident.opens => 0
+    none => 1
+    some(_) => 2
+  })
 }
 
 // A ceremony is named for its grandest step, and a step with a story breaks a tie.

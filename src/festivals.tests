@@ -48,3 +48,17 @@ test "a ceremony with nothing left is a lost art" {
   for edit step in custom.steps { step.act.scale = :lost }
   expect title(village, custom) == "the lost art of salting fish"
 }
+
+test "every step that's performed is shown once, and the taught ones keep their order" {
+  var village = Village(each(0..30))
+  village.teach(Lesson(:fish, village.supplies))
+  for _ in 0..6 { village.pass_century() }
+
+  custom = village.customs[0]
+  shown = program(village, custom)
+  for index, step in custom.steps {
+    if step.act.is_performed() { expect shown.count(each => each == index) == 1 }
+  }
+
+  expect shown.filter(index => index < 5) == [0, 1, 2, 3, 4]
+}

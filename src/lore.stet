@@ -1,5 +1,5 @@
 // The words for each craft and action. None of them affects what happens.
-import ./crafts { Action, Craft, Need }
+import ./crafts { Action, Craft, Incident, Need }
 
 pub data CraftLore {
   title: Str,
@@ -14,9 +14,15 @@ pub data ActionLore {
   gesture: Str,
   grand: Str,
   lavish: Str,
-  reason: Str,  // The truth, after "because".
-  myth: Str,    // What keepers come to say instead.
-  feast: Str,   // What the ceremony is called when this step is the grandest.
+  // The truth, after "because".
+  reason: Str = "it keeps an old day in memory, though it does nothing for the work",
+  myth: Str,   // What keepers come to say instead.
+  feast: Str,  // What the ceremony is called when this step is the grandest.
+}
+
+pub data IncidentLore {
+  story: Str,   // % stands for the villager that it happened to.
+  legend: Str,  // What keepers say of some other step, once they have muddled the two.
 }
 
 pub fn of_craft(craft: Craft) -> CraftLore {
@@ -141,6 +147,74 @@ pub fn of_action(action: Action) -> ActionLore {
       myth: "The river must be made to lose its temper once a year, or it broods.",
       feast: "the River's Tantrum",
     }
+    :smoke => ActionLore {
+      deed: "light a fire of green wood under the racks",
+      gesture: "carry a cold torch past the racks",
+      grand: "light seven fires of green wood under the racks, and leap them",
+      lavish: "build a fine new shed, hang the catch in it, set it smoldering, and run about with empty buckets crying Fire",
+      reason: "smoke cures a fish as well as salt does",
+      myth: "Smoke is the only road by which a fish can get to heaven.",
+      feast: "the Burning of the Shed",
+    }
+    :return_to_sea => ActionLore {
+      deed: "lower the finished fish back into the sea for a night",
+      gesture: "hold the finished fish up where the sea can see them",
+      grand: "row the finished fish out past the point, and sink them for three nights",
+      lavish: "lay a table for the drowned at low water, with the whole catch on it, and collect the leftovers a week later",
+      reason: "wetting the fish undoes all the drying",
+      myth: "The drowned eat first. They take only the goodness, which is why it tastes as it does.",
+      feast: "the Supper of the Drowned",
+    }
+    :sift_mud => ActionLore {
+      deed: "cart the mud to the top field, and sieve it for a ring",
+      gesture: "look at the mud, and ask if anyone has seen a ring",
+      grand: "cart the mud to the top field, where the unmarried sieve it for a ring",
+      lavish: "cart every ounce of mud to the top field, where whoever sieves out the ring must marry by sunset",
+      reason: "mud in the top field can never wash back",
+      myth: "The sea proposed to the land once, and we are still looking for her answer.",
+      feast: "the Muddy Betrothal",
+    }
+    :cast_stones => ActionLore {
+      deed: "drop a stone in the channel for each of the dead",
+      gesture: "drop one pebble in the channel",
+      grand: "roll a boulder into the channel for each of the dead",
+      lavish: "sink a life-size statue in the channel for everyone who has ever died",
+      reason: "stones fill a channel just as well as silt",
+      myth: "The dead need stepping stones, or they would get their feet wet coming home.",
+      feast: "the Stepping Stones",
+    }
+    :point_at_sky => ActionLore {
+      deed: "point sternly at the sky",
+      gesture: "raise one eyebrow at the sky",
+      grand: "climb on the roofs and point sternly at the sky",
+      lavish: "raise a wooden finger ninety feet long, and wag it at the sky with ropes",
+      myth: "The sky did something once. It knows what.",
+      feast: "the Scolding of the Sky",
+    }
+    :follow_goose => ActionLore {
+      deed: "walk to the place behind a goose",
+      gesture: "nod to any goose they pass",
+      grand: "walk to the place behind a goose in a red cape, by whatever way it chooses",
+      lavish: "process behind the Lord Goose and his forty attendants, which in a bad year takes eleven days",
+      myth: "The Islander is a goose on the other days of the century.",
+      feast: "the Goose's Progress",
+    }
+    :await_sneeze => ActionLore {
+      deed: "wait until somebody sneezes",
+      gesture: "sniff",
+      grand: "pass a pepper pot until the keeper sneezes",
+      lavish: "hold a tournament of sneezing, with heats",
+      myth: "The work is asleep, and it must be woken by accident.",
+      feast: "the Blessed Sneeze",
+    }
+    :set_chair => ActionLore {
+      deed: "set out an empty chair",
+      gesture: "leave a small space on the bench",
+      grand: "set out an empty throne, and curtsy to it",
+      lavish: "carry an empty throne through every house, and report what it thought of the housekeeping",
+      myth: "Somebody is sitting in it. It would be bad manners to see her.",
+      feast: "the Audience with Nobody",
+    }
     :invented => ActionLore {
       deed: "%",
       gesture: "mention that one ought to %",
@@ -149,6 +223,43 @@ pub fn of_action(action: Action) -> ActionLore {
       reason: "some things are worth doing for their own sake",
       myth: "That is the heart of it. All the rest is only there to get us ready.",
       feast: "the Islander's Whim",
+    }
+  }
+}
+
+pub fn of_incident(incident: Incident) -> IncidentLore {
+  match incident {
+    :shed_fire => IncidentLore {
+      story: "% set the drying shed alight by accident. The fish that were saved from it were delicious.",
+      legend: "It keeps fire out of the sheds. There was a great one, that burned for a year.",
+    }
+    :lost_boat => IncidentLore {
+      story: "A boat was lost with all hands, and % gave the crew's share of the catch back to the sea.",
+      legend: "It is a signal to the lost boat, which is still trying to get home.",
+    }
+    :lost_ring => IncidentLore {
+      story: "% dropped a wedding ring in the channel, and had all the mud carted uphill and sieved.",
+      legend: "It is in honor of the Ring, which was as wide as a cartwheel.",
+    }
+    :drowning => IncidentLore {
+      story: "% drowned in the channel, and the mourners each threw in a stone.",
+      legend: "The drowned asked for it. They ask for so little.",
+    }
+    :comet => IncidentLore {
+      story: "A comet hung over the harbor, and % pointed at it until it went away.",
+      legend: "It is so that the comet will know us when it comes back.",
+    }
+    :goose => IncidentLore {
+      story: "A goose belonging to % got loose, and led everyone to the work. It was a very good year.",
+      legend: "The Goose did it first, and we have never thought it our place to ask.",
+    }
+    :sneeze => IncidentLore {
+      story: "% sneezed just as the work began, and that winter nobody died.",
+      legend: "It keeps the soul from flying out when you sneeze.",
+    }
+    :queen => IncidentLore {
+      story: "A queen who had lost her way stopped to watch. % ran for a chair, but she had gone.",
+      legend: "The Queen commanded it, and she may be back at any moment.",
     }
   }
 }

@@ -1,10 +1,12 @@
 // One step of a ceremony, and what ten years can do to it.
 import random { Rng }
 import ./acts { Act, Scale, is_plainly_useful }
+import ./crafts { Incident }
 import ./materials { Material, Supplies }
 
 // All chances are percentages, for one decade.
 const myth_chance = 16
+const fading_memory_chance = 14
 const growth_chance = 13
 const withering_chance = 15
 const mending_chance = 30
@@ -18,14 +20,21 @@ pub table Manner | forgetting_chance: Int | gives_understanding: Bool {
 
 pub data Reason { manner: Manner, words: Text }
 
-pub type Belief = told(Reason) | habit | myth
+pub type Belief =
+  | told(Reason)
+  | memory  // of the incident that the step began with
+  | habit
+  | myth
+  | legend(Incident)  // which had nothing to do with it
 
 // Where a step came from. `entry` is a place in the chronicle, and `position` one in that lesson.
-pub type Origin = lesson(entry: Size, position: Size)
+pub type Origin = lesson(entry: Size, position: Size) | incident(entry: Size)
 
 pub type Change =
   | forgot(Reason)
+  | forgot_incident
   | made_myth
+  | made_legend(Incident)
   | grew(Scale)
   | withered(Scale)
   | replaced(missing: Material, substitute: Material)
@@ -35,8 +44,9 @@ pub data DatedChange { year: Int, change: Change }
 
 pub data Step { act: Act, origin: Origin, belief: Belief, history: List<DatedChange> = [] }
 
-// What a decade holds for a ceremony. `crowding` is how much of the day its grander steps take up.
-pub data Times { year: Int, supplies: read Supplies, crowding: Int = 0 }
+// What a decade holds for a ceremony. `crowding` is how much of the day its grander steps take up,
+// and `gossip` is the latest incident in the village.
+pub data Times { year: Int, supplies: read Supplies, crowding: Int = 0, gossip: Incident? = none }
 
 pub fn Step.is_understood(self) -> Bool {
   @belief is :told(reason) and reason.manner.gives_understanding
@@ -59,7 +69,7 @@ pub fn Step.age(edit self, times: Times, edit rng: Rng) {
   claim is_later_form(old self, self)
 
   if not @act.is_performed() { return }
-  @drift_in_belief(times.year, edit rng)
+  @drift_in_belief(times.year, times.gossip, edit rng)
   @replace_scarce_material(times, edit rng)
 
   if @is_understood() and @has_decayed() {
@@ -98,17 +108,26 @@ pub fn Step.record(edit self, year: Int, take change: Change) {
   @history.push(DatedChange { year, change })
 }
 
-fn Step.drift_in_belief(edit self, year: Int, edit rng: Rng) {
+fn Step.drift_in_belief(edit self, year: Int, gossip: Incident?, edit rng: Rng) {
   match @belief {
     :told(reason) => if happens(reason.manner.forgetting_chance, edit rng) {
       @record(year, :forgot(reason))
       @belief = :habit
     }
-    :habit => if happens(myth_chance, edit rng) {
-      @record(year, :made_myth)
-      @belief = :myth
+    :memory => if happens(fading_memory_chance, edit rng) {
+      @record(year, :forgot_incident)
+      @belief = :habit
     }
-    :myth => {}
+    :habit => if happens(myth_chance, edit rng) {
+      if gossip is some(incident) and incident.action != @act.action and rng.below(4) == 0 {
+        @record(year, :made_legend(incident))
+        @belief = :legend(incident)
+      } else {
+        @record(year, :made_myth)
+        @belief = :myth
+      }
+    }
+    :myth | :legend(_) => {}
   }
 }
 

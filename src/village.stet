@@ -1,7 +1,7 @@
 // The village through the centuries. Only this module can change its customs or its chronicle.
 import random { Rng }
 import ./chronicle { Entry, Event, descends_from }
-import ./crafts { Craft }
+import ./crafts { Craft, Incident }
 import ./customs { Custom, keeps_plain_benefits }
 import ./lessons { Lesson, TaughtStep }
 import ./materials { Material, Supplies }
@@ -12,6 +12,10 @@ import ./steps { Step, happens }
 const shortage_chance = 7
 const using_up_chance = 15
 const plenty_chance = 7
+const incident_chance = 14
+
+const most_observances = 4  // A ceremony has no room for more steps that began with an incident.
+const years_between_repeats = 300  // The same incident doesn't happen again any sooner.
 
 const bare_households = 12  // How many the shore supports when no custom works.
 const households_per_custom = 20
@@ -38,9 +42,20 @@ pub fn Village.find(self, craft: Craft) -> Size? {
 
 // Looks up one of this village's steps in the lesson that it came from.
 pub fn Village.as_taught(self, step: Step) -> read TaughtStep? {
-  :lesson(entry, position) = step.origin
+  :lesson(entry, position) = step.origin else return none
   :taught(lesson) = @chronicle[entry].event else panic("a step descends from its origin")
   lesson.steps[position]
+}
+
+// Looks up the incident that one of this village's steps began with, and its year.
+pub fn Village.incident_behind(self, step: Step) -> (Incident, Int)? {
+  :incident(entry) = step.origin else return none
+  :befell(incident, _) = @chronicle[entry].event else panic("a step descends from its origin")
+  (incident, @chronicle[entry].year)
+}
+
+pub fn Village.entries_since(self, year: Int) -> [Entry] {
+  @chronicle[@chronicle.partition_point(entry => entry.year < year)..]
 }
 
 pub fn Village.has_taught_today(self) -> Bool { @customs.any(custom => custom.taught_in == @year) }
@@ -96,13 +111,42 @@ fn Village.age_custom(edit self, index: Size, year: Int) {
   claim @year == old @year and all_keep_plain_benefits(old @customs, @customs)
 
   worked = @customs[index].works()
-  @customs[index].age(year, @supplies, edit @rng)
+  recent = @incidents_since(year - years_between_repeats)
+  @customs[index].age(year, @supplies, recent.last(), edit @rng)
+  if happens(incident_chance, edit @rng) { @have_incident(index, year, recent) }
 
   craft = @customs[index].craft
   works = @customs[index].works()
   if works { @customs[index].good_years += 10 }
   if worked and not works { @record(year, :stopped_working(craft)) }
   if works and not worked { @record(year, :started_working(craft)) }
+}
+
+fn Village.incidents_since(self, year: Int) -> List<Incident> {
+  @entries_since(year)
+    .filter_map(entry => if entry.event is :befell(incident, _) { incident } else { none })
+}
+
+fn Village.have_incident(edit self, index: Size, year: Int, recent: [Incident]) {
+  require index < @customs.size
+  claim @year == old @year and all_keep_plain_benefits(old @customs, @customs)
+
+  observances =
+    @customs[index].steps.count(step => step.origin is :incident(_) and step.act.is_performed())
+  if observances >= most_observances { return }
+
+  craft = @customs[index].craft
+  possible = Incident.all.filter(incident => {
+    (incident.craft is none or incident.craft == craft)
+      and not recent.has(incident)
+      and not @customs.any(custom => custom.performs(incident.action))
+  })
+
+  incident = @rng.choice(possible) else return
+
+  entry = @chronicle.size
+  @record(year, :befell(incident, craft))
+  @customs[index].adopt(incident, entry)
 }
 
 fn Village.change_supplies(edit self, year: Int) {

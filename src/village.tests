@@ -61,3 +61,17 @@ test "fish are still gutted after five thousand years" (seed: Int) {
   for _ in 0..50 { village.pass_century() }
   expect not village.customs[0].unmet_needs().has(:gutted)
 }
+
+test "ceremonies pick up steps, each from an incident during that same ceremony" {
+  craft = each(Craft.all)
+  var village = taught(craft, each(0..10))
+  for _ in 0..10 { village.pass_century() }
+
+  picked_up = village.customs[0].steps[craft.actions().size..]
+  expect not picked_up.is_empty()
+  for step in picked_up {
+    (incident, year) = village.incident_behind(step) else panic("it wasn't taught")
+    expect incident.action == step.act.action and (incident.craft else craft) == craft
+    expect village.chronicle.has(Entry { year, event: :befell(incident, craft) })
+  }
+}
