@@ -12,6 +12,8 @@ pub type Command =
   | look
   | teach(Craft)
   | watch(Craft)
+  | ask_about_custom
+  | ask(number: Int)
   | sleep
   | quit
   | give_reason(number: Int, manner: Manner, words: Text)
@@ -36,6 +38,7 @@ pub fn parse(line: [u8]) -> Command? {
     "look" => :look
     "teach" => :teach(craft_in(rest))
     "watch" => :watch(craft_in(rest))
+    "ask" => if rest.is_empty() { :ask_about_custom } else { :ask(number_in(rest)) }
     "explain" => give_reason(:explanation, rest)
     "sing" => give_reason(:song, rest)
     "warn" => give_reason(:warning, rest)

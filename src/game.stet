@@ -1,5 +1,7 @@
 // Answers the player a line at a time. It uses no ports.
 import ./commands { Command }
+import ./crafts { Craft }
+import ./keepers
 import ./lessons { Lesson }
 import ./festivals
 import ./materials { Supplies }
@@ -11,7 +13,8 @@ import ./village { Village }
 pub type Game {
   pub readonly village: Village,
   pub readonly is_over: Bool = false,
-  draft: Lesson? = none,  // The lesson that's being prepared.
+  draft: Lesson? = none,    // The lesson that's being prepared.
+  watching: Craft? = none,  // The ceremony that step numbers refer to, outside a lesson.
 }
 
 pub fn Game.new(seed: Int) -> Game { Game { village: Village(seed) } }
@@ -60,11 +63,36 @@ fn Game.obey_on_shore(edit self, command: Command, edit page: Page) {
     :watch(craft) => {
       index = @village.find(craft) else fail Refusal.not_taught
       festivals.watch(edit page, @village, @village.customs[index])
+      scenes.options_at_ceremony(edit page)
+      @watching = craft
     }
     :sleep => {
       earlier_households = @village.households
       @village.pass_century()
+      @watching = none
       scenes.arrival(edit page, @village, earlier_households)
+    }
+    :list_materials(_) | :use_material(..) | :invent(_) | :done | :cancel =>
+      fail Refusal.no_lesson_open
+    else => {
+      craft = @watching else fail Refusal.not_watching
+      @obey_at_ceremony(
+        @village.find(craft) else panic("no custom is ever removed"),
+        command,
+        edit page,
+      )
+    }
+  }
+}
+
+fn Game.obey_at_ceremony(edit self, index: Size, command: Command, edit page: Page) {
+  custom = @village.customs[index]
+  program = festivals.program(@village, custom)
+  match command {
+    :ask_about_custom => keepers.ask_about_custom(edit page, @village, custom)
+    :ask(number) => {
+      step = custom.steps[program[index_of(number, program.size)]]
+      keepers.ask_about_step(edit page, @village, custom, step)
     }
     else => fail Refusal.no_lesson_open
   }

@@ -49,3 +49,13 @@ test "a revision that's refused leaves the lesson alone" {
   expect game.say("use 4").contains("sea salt Precious")
   expect game.say("look") == before
 }
+
+test "questions are about the ceremony that was last watched today" {
+  var game = Game(1)
+  expect game.say("teach fish; explain 2 guts go off first; done; ask 2")
+    == refusals.message(:not_watching)
+  expect game.say("watch fish; ask 2").contains("We do that because guts go off first.")
+  expect game.say("ask 6") == refusals.message(:unknown_step)
+  expect game.say("sleep; ask") == refusals.message(:not_watching)
+  expect game.say("watch fish; ask").contains("A damp sort of person")
+}

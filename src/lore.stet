@@ -1,5 +1,6 @@
 // The words for each craft and action. None of them affects what happens.
 import ./crafts { Action, Craft, Incident, Need }
+import ./names
 
 pub data CraftLore {
   title: Str,
@@ -225,6 +226,10 @@ pub fn of_action(action: Action) -> ActionLore {
       feast: "the Islander's Whim",
     }
   }
+}
+
+pub fn story(incident: Incident, seed: Int, year: Int) -> Text {
+  of_incident(incident).story.replace("%", names.person(seed, year, :villager))
 }
 
 pub fn of_incident(incident: Incident) -> IncidentLore {

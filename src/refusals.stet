@@ -8,6 +8,7 @@ pub type Refusal =
   | unknown_material
   | no_words
   | not_taught
+  | not_watching
   | lesson_open
   | no_lesson_open
   | second_lesson
@@ -25,6 +26,7 @@ pub table message(refusal: Refusal) -> Str {
   :unknown_material  => "Which material? Type use and the step's number to see what there is."
   :no_words          => "Add what? Try something like: add bow to the gulls."
   :not_taught        => "You have never taught them that."
+  :not_watching      => "Watch a ceremony first."
   :lesson_open       => "You are in the middle of a lesson. Type done to teach it, or cancel."
   :no_lesson_open    => "That is for a lesson, and you have not begun one."
   :second_lesson     => "The light is going. There is time for only one lesson on each visit."

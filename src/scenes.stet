@@ -111,6 +111,10 @@ pub fn after_lesson(edit page: Page, village: Village, custom: Custom) {
   shore(edit page, village)
 }
 
+pub fn options_at_ceremony(edit page: Page) {
+  page.paragraph("[ask | ask N | look | sleep | help]")
+}
+
 pub fn farewell(edit page: Page, village: Village) {
   page.heading("What you leave behind")
   page.item(
@@ -160,6 +164,9 @@ pub fn help(edit page: Page) {
   entry(edit page, "use N [MATERIAL]", "Choose the step's material, or list those that work.")
   entry(edit page, "drop N", "Leave the step out.")
   entry(edit page, "add WORDS", "Add a flourish of your own, such as: add bow to the gulls.")
+
+  page.paragraph("At the ceremony that you last watched:")
+  entry(edit page, "ask [N]", "Question its keepers about it, or about one step.")
 }
 
 fn entry(edit page: Page, command: Str, meaning: Str) {

@@ -1,0 +1,31 @@
+import ./acts { Act }
+import ./lessons { Lesson }
+import ./steps { Belief }
+
+fn after_a_century() -> Village {
+  var village = Village(1)
+  village.teach(Lesson(:fish, village.supplies))
+  village.pass_century()
+  village
+}
+
+test "the keeper gives the belief, whether or not it's true" {
+  village = after_a_century()
+  var step = copy village.customs[0].steps[3]
+  step.act.scale = :plain
+  step.belief = :myth
+  expect belief(village, step).contains("marry the winter")
+  step.belief = :legend(:comet)
+  expect belief(village, step).contains("the comet will know us")
+  step.belief = :told(Reason { manner: :warning, words: "the crabs will come" })
+  expect belief(village, step).contains("or else the crabs will come.")
+}
+
+test "the helper says what can be seen, whatever is believed" (belief: Belief) {
+  var step = Step { act: Act { action: :salt, material: :chalk }, origin: :lesson(0, 3), belief }
+  expect observation(step).contains("We use chalk.")
+  step.act = Act { action: :return_to_sea, material: none }
+  expect observation(step).contains("until we get to that part")
+  step.act = Act { action: :gut, material: :flint }
+  expect observation(step).contains("Nobody needs telling")
+}
