@@ -14,6 +14,8 @@ pub type Command =
   | watch(Craft)
   | ask_about_custom
   | ask(number: Int)
+  | trace(number: Int)
+  | chronicle(is_whole: Bool)
   | sleep
   | quit
   | give_reason(number: Int, manner: Manner, words: Text)
@@ -39,6 +41,8 @@ pub fn parse(line: [u8]) -> Command? {
     "teach" => :teach(craft_in(rest))
     "watch" => :watch(craft_in(rest))
     "ask" => if rest.is_empty() { :ask_about_custom } else { :ask(number_in(rest)) }
+    "trace" => :trace(number_in(rest))
+    "chronicle" => :chronicle(rest.lower_ascii() == "all")
     "explain" => give_reason(:explanation, rest)
     "sing" => give_reason(:song, rest)
     "warn" => give_reason(:warning, rest)

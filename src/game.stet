@@ -1,4 +1,5 @@
 // Answers the player a line at a time. It uses no ports.
+import ./annals
 import ./commands { Command }
 import ./crafts { Craft }
 import ./keepers
@@ -66,6 +67,8 @@ fn Game.obey_on_shore(edit self, command: Command, edit page: Page) {
       scenes.options_at_ceremony(edit page)
       @watching = craft
     }
+    :chronicle(is_whole) =>
+      annals.read_out(edit page, @village, if is_whole { 0 } else { @village.year - 100 })
     :sleep => {
       earlier_households = @village.households
       @village.pass_century()
@@ -94,6 +97,11 @@ fn Game.obey_at_ceremony(edit self, index: Size, command: Command, edit page: Pa
       step = custom.steps[program[index_of(number, program.size)]]
       keepers.ask_about_step(edit page, @village, custom, step)
     }
+    :trace(number) => annals.trace_descent(
+      edit page,
+      @village,
+      custom.steps[program[index_of(number, program.size)]],
+    )
     else => fail Refusal.no_lesson_open
   }
 }

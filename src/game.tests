@@ -1,3 +1,5 @@
+import ./lore
+
 // Types the lines, and returns the last reply as one line.
 fn Game.say(edit self, lines: Str) -> Text {
   var reply = ""
@@ -23,7 +25,7 @@ test "the shore offers only what can be done" {
   var game = Game(1)
   expect game.say("look").ends_with("[teach fish | sleep | help]")
   expect game.say("teach fish; done").ends_with("[watch fish | sleep | help]")
-  expect game.say("sleep").ends_with("[watch fish | teach channel | sleep | help]")
+  expect game.say("sleep").ends_with("[watch fish | teach channel | chronicle | sleep | help]")
 }
 
 test "a lesson is taught as the player revised it" {
@@ -58,4 +60,30 @@ test "questions are about the ceremony that was last watched today" {
   expect game.say("ask 6") == refusals.message(:unknown_step)
   expect game.say("sleep; ask") == refusals.message(:not_watching)
   expect game.say("watch fish; ask").contains("A damp sort of person")
+}
+
+test "the chronicle covers the last century, or all of them" {
+  var game = Game(1)
+  expect game.say("chronicle").contains("Nothing happened")
+  expect game.say("teach fish; done; sleep; chronicle")
+    .contains("0 The Islander gave a lesson in salting fish.")
+  expect not game.say("sleep; chronicle").contains("gave a lesson")
+  expect game.say("chronicle all").contains("gave a lesson")
+}
+
+test "every step that's shown can be traced to the lesson or to an incident" (seed: Int) {
+  var game = Game(seed)
+  _ = game.say("teach fish; add hop; done; sleep; sleep; sleep; sleep; watch fish")
+  whole = game.say("chronicle all")
+  custom = game.village.customs[0]
+  for place, index in festivals.program(game.village, custom) {
+    traced = game.say("trace {place + 1}")
+    if game.village.incident_behind(custom.steps[index]) is some((incident, year)) {
+      line = "{year} At the time of salting fish: {lore.story(incident, seed, year)}"
+      expect traced.contains(line) and whole.contains(line)
+    } else {
+      first_word = ["ring", "gut", "rinse", "rub", "turn", "hop"][index]
+      expect traced.contains("0 The Islander taught: {first_word}")
+    }
+  }
 }

@@ -7,7 +7,6 @@ import ./lore
 import ./materials { Material, Supplies, Virtue }
 import ./names
 import ./page { Page, capitalized }
-import ./steps { Reason }
 import ./village { Village }
 
 pub fn opening(edit page: Page, village: Village) {
@@ -60,13 +59,17 @@ fn suggestion(village: Village, untaught: [Craft]) -> Text {
     options.push("teach {craft.name}")
   }
 
+  if village.year > 0 { options.push("chronicle") }
   "[{options.join(" | ")} | sleep | help]"
 }
 
 pub fn lesson(edit page: Page, draft: Lesson) {
   page.heading("A lesson in {lore.of_craft(draft.craft).title}")
   for index, step in draft.steps {
-    page.numbered(index + 1, "{capitalized(festivals.taught_deed(step))}, {clause(step.reason)}.")
+    page.numbered(
+      index + 1,
+      "{capitalized(festivals.taught_deed(step))}, {lore.clause(step.reason)}.",
+    )
   }
 
   page.paragraph("[done | explain N | sing N | warn N | use N | drop N | add WORDS | help]")
@@ -94,14 +97,6 @@ pub fn materials_for(edit page: Page, virtue: Virtue, supplies: Supplies) {
   }
 }
 
-fn clause(reason: Reason) -> Text {
-  match reason.manner {
-    :explanation => "because {reason.words}"
-    :song => "and sing: \"{reason.words}\""
-    :warning => "or else {reason.words}"
-  }
-}
-
 pub fn after_lesson(edit page: Page, village: Village, custom: Custom) {
   pupil = names.person(village.seed, village.year, :keeper(custom.craft))
   page.paragraph(
@@ -112,7 +107,7 @@ pub fn after_lesson(edit page: Page, village: Village, custom: Custom) {
 }
 
 pub fn options_at_ceremony(edit page: Page) {
-  page.paragraph("[ask | ask N | look | sleep | help]")
+  page.paragraph("[ask | ask N | trace N | look | sleep | help]")
 }
 
 pub fn farewell(edit page: Page, village: Village) {
@@ -142,6 +137,7 @@ pub fn help(edit page: Page) {
   entry(edit page, "look", "See what you can watch and teach.")
   entry(edit page, "teach CRAFT", "Prepare the day's one lesson. End with done, or cancel.")
   entry(edit page, "watch CRAFT", "See what a lesson has become, and whether it works.")
+  entry(edit page, "chronicle [all]", "Hear what happened in the last century, or in all of them.")
   entry(edit page, "sleep", "Go under for a hundred years.")
   entry(edit page, "quit", "End the game, and see what you leave behind.")
 
@@ -167,6 +163,7 @@ pub fn help(edit page: Page) {
 
   page.paragraph("At the ceremony that you last watched:")
   entry(edit page, "ask [N]", "Question its keepers about it, or about one step.")
+  entry(edit page, "trace N", "Have the chronicler look up where a step really came from.")
 }
 
 fn entry(edit page: Page, command: Str, meaning: Str) {

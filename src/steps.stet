@@ -30,6 +30,12 @@ pub type Belief =
 // Where a step came from. `entry` is a place in the chronicle, and `position` one in that lesson.
 pub type Origin = lesson(entry: Size, position: Size) | incident(entry: Size)
 
+pub fn Origin.entry(self) -> Size {
+  match self {
+    :lesson(entry, _) | :incident(entry) => entry
+  }
+}
+
 pub type Change =
   | forgot(Reason)
   | forgot_incident

@@ -1,0 +1,108 @@
+// What the chronicler reads out: the village's history, and the descent of a single step.
+import ./chronicle { Entry }
+import ./crafts { Craft }
+import ./festivals
+import ./lore
+import ./materials { Material }
+import ./names
+import ./page { Page, capitalized }
+import ./steps { Change, Step }
+import ./village { Village }
+
+pub fn read_out(edit page: Page, village: Village, since_year: Int) {
+  page.paragraph("{chronicler(village)} brings out the chronicle, and reads:")
+  entries = village.entries_since(since_year)
+  if entries.is_empty() {
+    page.item("  ", "Nothing happened that anyone thought worth the ink.")
+  }
+
+  for entry in entries { dated(edit page, entry.year, told(village, entry)) }
+}
+
+pub fn trace_descent(edit page: Page, village: Village, step: Step) {
+  page.paragraph("{chronicler(village)} turns back through the chronicle:")
+  entry = village.chronicle[step.origin.entry()]
+  if village.as_taught(step) is some(taught) {
+    dated(
+      edit page,
+      entry.year,
+      "The Islander taught: {festivals.taught_deed(taught)}, {lore.clause(taught.reason)}.",
+    )
+  } else {
+    dated(
+      edit page,
+      entry.year,
+      "{told(village, entry)} From then on, it was the custom to {festivals.deed(village, step)}.",
+    )
+  }
+
+  for each in step.history { dated(edit page, each.year, told_change(each.change)) }
+}
+
+fn chronicler(village: Village) -> Text { names.person(village.seed, village.year, :chronicler) }
+
+fn dated(edit page: Page, year: Int, text: Str) {
+  page.item("{year.with_commas()}  ".pad_start(9), text)
+}
+
+fn told(village: Village, entry: Entry) -> Text {
+  match entry.event {
+    :taught(lesson) => "The Islander gave a lesson in {title(lesson.craft)}."
+    :befell(incident, craft) =>
+      "At the time of {title(craft)}: {lore.story(incident, village.seed, entry.year)}"
+    :shortage(material) =>
+      "{cause_of_shortage(material)}, and there {verb(material)} no more {material.label}."
+    :used_up(material, craft) =>
+      "The rites of {title(craft)} used up the last of the {material.label}."
+    :plenty(material) => "{capitalized(material.label)} could be had again."
+    :stopped_working(craft) => "The custom of {title(craft)} ceased to do any good."
+    :started_working(craft) => "The custom of {title(craft)} began to do good again."
+  }
+}
+
+fn title(craft: Craft) -> Text { lore.of_craft(craft).title }
+
+fn verb(material: Material) -> Str {
+  if material.label.ends_with("s") { "were" } else { "was" }
+}
+
+table cause_of_shortage(material: Material) -> Str {
+  :iron              => "The smith was taken for a war"
+  :salt              => "A storm broke the salt pans"
+  :whale_oil         => "The whales went north"
+  :oak               => "The king's shipwrights felled the woods"
+  :charcoal          => "The burners left the forest"
+  :beeswax or :honey => "The bees sickened"
+  :wormwood          => "Goats got into the herb gardens"
+  else               => "The peddlers stopped coming"
+}
+
+fn told_change(change: Change) -> Text {
+  match change {
+    :forgot(reason) => match reason.manner {
+      :explanation => "The last person who knew the reason died."
+      :song => "The song was still sung, but nobody listened to the words."
+      :warning => "Nobody could recall what it was they were afraid of."
+    }
+    :forgot_incident => "Nobody was left who could say how it began."
+    :made_myth => "A keeper, pressed by a child, made up a reason."
+    :made_legend(_) => "It became muddled with the tale of something else that had happened."
+    :grew(scale) => match scale {
+      :lavish => "It became the pride of the coast, and no expense was spared."
+      :grand => "People liked to watch it, and it was made grander."
+      else => "It was taken more seriously again."
+    }
+    :withered(scale) => match scale {
+      :lost => "It was left out, and nobody noticed."
+      :gesture => "It dwindled to a gesture."
+      :skimped => "It began to be hurried."
+      else => "People tired of it, and it was done more simply."
+    }
+    :replaced(missing, substitute) => if substitute.look == missing.look {
+      "For want of {missing.label} they took {substitute.label}, which looked much the same."
+    } else {
+      "For want of {missing.label} they took {substitute.label}, knowing what was needed."
+    }
+    :put_right => "Someone who understood it put it right."
+  }
+}
