@@ -1,10 +1,11 @@
 // What the player sees on watching a ceremony.
+import ./chants
 import ./customs { Custom }
 import ./lessons { TaughtStep }
 import ./lore
 import ./materials { Material }
 import ./names
-import ./page { Page }
+import ./page { Page, capitalized }
 import ./steps { Step }
 import ./village { Village }
 
@@ -13,7 +14,9 @@ pub fn watch(edit page: Page, village: Village, custom: Custom) {
   page.item("", introduction(village, custom))
   page.gap()
   for place, index in program(village, custom) {
-    page.numbered(place + 1, performance(village, custom.steps[index]))
+    step = custom.steps[index]
+    page.numbered(place + 1, performance(village, step))
+    if utterance(step, village.year) is some(words) { page.item("       ", words) }
   }
 
   page.paragraph(verdict(custom))
@@ -73,6 +76,20 @@ fn performance(village: Village, step: Step) -> Text {
   }
 
   filled(sentence, step.act.material, own_words(village, step))
+}
+
+// A song is sung whole. Forgotten words live on as a chant, if the step draws a crowd to chant
+// them.
+fn utterance(step: Step, year: Int) -> Text? {
+  if not step.act.is_performed() { return none }
+  if step.belief is :told(reason) and reason.manner == :song {
+    return "They sing: \"{capitalized(reason.words)}.\""
+  }
+
+  if step.act.scale is not (:grand | :lavish) { return none }
+
+  (words, forgotten_in) = try step.forgotten_words()
+  "The crowd chants: \"{try chants.worn(words, (year - forgotten_in) / 100)}\""
 }
 
 pub fn verdict(custom: Custom) -> Text {

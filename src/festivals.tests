@@ -1,4 +1,5 @@
 import ./lessons { Lesson }
+import ./steps { Reason }
 
 fn village_with_fish() -> Village {
   var village = Village(1), lesson = Lesson(:fish, village.supplies)
@@ -61,4 +62,18 @@ test "every step that's performed is shown once, and the taught ones keep their 
   }
 
   expect shown.filter(index => index < 5) == [0, 1, 2, 3, 4]
+}
+
+test "a forgotten reason lives on as the chant at a grand step" {
+  var step = copy village_with_fish().customs[0].steps[1]
+  reason = Reason { manner: :song, words: "rot begins in the belly" }
+  step.belief = :told(reason)
+  expect utterance(step, 0) == "They sing: \"Rot begins in the belly.\""
+
+  step.record(40, :forgot(reason))
+  step.belief = :habit
+  expect utterance(step, 100) is none
+  step.act.scale = :grand
+  expect utterance(step, 100) == "The crowd chants: \"Rot begins, the belly!\""
+  expect utterance(step, 200) == "The crowd chants: \"Rotabeg, theabel!\""
 }

@@ -62,6 +62,16 @@ pub fn Step.is_told_as(self, manner: Manner) -> Bool {
   @belief is :told(reason) and reason.manner == manner
 }
 
+// The words of the last reason that was forgotten, and when, unless a new one has been given since.
+pub fn Step.forgotten_words(self) -> (Text, Int)? {
+  if @belief is :told(_) { return none }
+  for _, dated in reverse @history {
+    if dated.change is :forgot(reason) { return (reason.words, dated.year) }
+  }
+
+  none
+}
+
 pub fn Step.is_impressive(self) -> Bool {
   @act.action.is_showy or @act.uses_precious_material() or @is_told_as(:warning)
 }
