@@ -48,6 +48,7 @@ fn dated(edit page: Page, year: Int, text: Str) {
 fn told(village: Village, entry: Entry) -> Text {
   match entry.event {
     :taught(lesson) => "The Islander gave a lesson in {title(lesson.craft)}."
+    :tended(craft) => "The Islander had words with the keepers of {title(craft)}."
     :befell(incident, craft) =>
       "At the time of {title(craft)}: {lore.story(incident, village.seed, entry.year)}"
     :shortage(material) =>
@@ -104,5 +105,9 @@ fn told_change(change: Change) -> Text {
       "For want of {missing.label} they took {substitute.label}, knowing what was needed."
     }
     :put_right => "Someone who understood it put it right."
+    :given_up => "Knowing the harm in it, they gave it up."
+    :remedied(:tell(reason)) => "The Islander told them: \"{capitalized(reason.words)}.\""
+    :remedied(:repair) => "The Islander showed them how it should be done."
+    :remedied(:drop) => "The Islander told them to stop."
   }
 }

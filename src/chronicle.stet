@@ -6,6 +6,7 @@ import ./steps { Step }
 
 pub type Event =
   | taught(Lesson)
+  | tended(Craft)  // by the player
   | befell(Incident, during: Craft)
   | shortage(Material)
   | used_up(Material, by: Craft)  // by a lavish ceremony

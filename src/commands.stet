@@ -19,12 +19,22 @@ pub type Command =
   | sleep
   | quit
   | give_reason(number: Int, manner: Manner, words: Text)
+  | repair(number: Int)
   | drop(number: Int)
   | list_materials(number: Int)
   | use_material(number: Int, material: Material)
   | invent(words: Text)
   | done
   | cancel
+
+pub fn Command.step_number(self) -> Int? {
+  match self {
+    :ask(number) | :trace(number) | :repair(number) | :drop(number) | :list_materials(number) =>
+      number
+    :give_reason(number, _, _) | :use_material(number, _) => number
+    else => none
+  }
+}
 
 const ending_marks = ascii_set(" .,:;!")
 
@@ -46,6 +56,7 @@ pub fn parse(line: [u8]) -> Command? {
     "explain" => give_reason(:explanation, rest)
     "sing" => give_reason(:song, rest)
     "warn" => give_reason(:warning, rest)
+    "repair" => :repair(number_in(rest))
     "drop" => :drop(number_in(rest))
     "use" => use_material(rest)
     "add" => invent(rest)

@@ -4,10 +4,17 @@ import ./acts { Act, is_plainly_useful, is_seen_to }
 import ./crafts { Action, Craft, Incident, Need }
 import ./lessons { Lesson }
 import ./materials { Supplies }
-import ./steps { Step, Times, is_later_form }
+import ./refusals { Refusal, refusal_of_second }
+import ./steps { Remedy, Step, Times, is_later_form }
 
 // A step that's no longer performed keeps its place in `steps`, and is marked as lost.
-pub data Custom { craft: Craft, taught_in: Int, steps: List<Step>, good_years: Int = 0 }
+pub data Custom {
+  craft: Craft,
+  taught_in: Int,
+  tended_in: Int,  // The last year in which the player taught, explained or repaired it.
+  steps: List<Step>,
+  good_years: Int = 0,
+}
 
 // `entry` is the lesson's place in the chronicle.
 pub fn Custom.new(lesson: Lesson, year: Int, entry: Size) -> Custom {
@@ -25,7 +32,7 @@ pub fn Custom.new(lesson: Lesson, year: Int, entry: Size) -> Custom {
     })
   }
 
-  Custom { craft: lesson.craft, taught_in: year, steps }
+  Custom { craft: lesson.craft, taught_in: year, tended_in: year, steps }
 }
 
 pub fn Custom.acts(self) -> List<Act> { @steps.map(step => step.act) }
@@ -55,6 +62,28 @@ pub fn Custom.age(edit self, year: Int, supplies: Supplies, gossip: Incident?, e
 
   times = Times { year, supplies, crowding: @crowding(), gossip }
   for edit step in @steps { step.age(times, edit rng) }
+}
+
+pub fn Custom.refusal_of(self, remedy: Remedy, index: Size, year: Int) -> Refusal? {
+  require index < @steps.size
+
+  if @taught_in == year { return :taught_today }
+  if @tended_in == year { return :second_chance }
+
+  act = @steps[index].act
+  match remedy {
+    :repair => if act.scale == :plain and act.has_fit_material() {
+      :nothing_to_repair
+    } else {
+      none
+    }
+    _ if not act.is_performed() => :not_performed
+    :drop => none
+    :tell(reason) => {
+      holder = @steps.find_where(step => step.is_told_as(reason.manner))
+      if holder is none or holder == index { none } else { refusal_of_second(reason.manner) }
+    }
+  }
 }
 
 pub fn Custom.performs(self, action: Action) -> Bool {

@@ -9,6 +9,7 @@ import ./materials { Supplies }
 import ./page { Page }
 import ./refusals { Refusal }
 import ./scenes
+import ./steps { Remedy }
 import ./village { Village }
 
 pub type Game {
@@ -64,7 +65,7 @@ fn Game.obey_on_shore(edit self, command: Command, edit page: Page) {
     :watch(craft) => {
       index = @village.find(craft) else fail Refusal.not_taught
       festivals.watch(edit page, @village, @village.customs[index])
-      scenes.options_at_ceremony(edit page)
+      scenes.options_at_ceremony(edit page, @village, @village.customs[index])
       @watching = craft
     }
     :chronicle(is_whole) =>
@@ -90,20 +91,24 @@ fn Game.obey_on_shore(edit self, command: Command, edit page: Page) {
 
 fn Game.obey_at_ceremony(edit self, index: Size, command: Command, edit page: Page) {
   custom = @village.customs[index]
+  if command == :ask_about_custom { return keepers.ask_about_custom(edit page, @village, custom) }
+
   program = festivals.program(@village, custom)
-  match command {
-    :ask_about_custom => keepers.ask_about_custom(edit page, @village, custom)
-    :ask(number) => {
-      step = custom.steps[program[index_of(number, program.size)]]
-      keepers.ask_about_step(edit page, @village, custom, step)
-    }
-    :trace(number) => annals.trace_descent(
-      edit page,
-      @village,
-      custom.steps[program[index_of(number, program.size)]],
-    )
+  number = command.step_number() else fail Refusal.no_lesson_open
+  step_index = program[index_of(number, program.size)]
+  step = custom.steps[step_index]
+  remedy: Remedy = match command {
+    :ask(_) => return keepers.ask_about_step(edit page, @village, custom, step)
+    :trace(_) => return annals.trace_descent(edit page, @village, step)
+    :give_reason(_, manner, words) =>
+      :tell(lessons.reason_for(custom.craft, step.act.action, manner, words))
+    :repair(_) => :repair
+    :drop(_) => :drop
     else => fail Refusal.no_lesson_open
   }
+
+  @village.tend(index, step_index, remedy)
+  scenes.after_remedy(edit page, @village, @village.customs[index], step_index, remedy)
 }
 
 fn Game.obey_in_lesson(edit self, draft: Lesson, command: Command, edit page: Page) {

@@ -87,3 +87,15 @@ test "every step that's shown can be traced to the lesson or to an incident" (se
     }
   }
 }
+
+test "a refusal doesn't spend the one chance" {
+  var game = Game(1)
+  _ = game.say("teach channel; done; sleep")
+  expect game.say("watch channel").contains("One chance")
+  expect game.say("repair 99") == refusals.message(:unknown_step)
+  expect game.say("explain 3 it matters").contains("You tell them that it matters.")
+  expect game.say("ask 3").contains("We do that because it matters.")
+  expect game.say("trace 3").contains("100 The Islander told them: \"It matters.\"")
+  expect game.say("drop 3") == refusals.message(:second_chance)
+  expect not game.say("watch channel").contains("One chance")
+}

@@ -14,6 +14,10 @@ pub type Refusal =
   | second_lesson
   | already_taught
   | empty_lesson
+  | taught_today
+  | second_chance
+  | nothing_to_repair
+  | not_performed
   | second_song
   | second_warning
   | needs_no_material
@@ -32,6 +36,10 @@ pub table message(refusal: Refusal) -> Str {
   :second_lesson     => "The light is going. There is time for only one lesson on each visit."
   :already_taught    => "They have a custom for that already."
   :empty_lesson      => "A lesson needs at least one step."
+  :taught_today      => "You taught it only today. Give it a hundred years."
+  :second_chance     => "The keepers have heard you out once, and will not again this century."
+  :nothing_to_repair => "That step is being done just as it should be."
+  :not_performed     => "Nobody does that any more. Only a repair would bring it back."
   :second_song       => "They can only carry one song for each custom, and this one has its song."
   :second_warning    => "They can only dread one thing in each custom, and this one has its warning."
   :needs_no_material => "That step takes no material."

@@ -7,6 +7,7 @@ import ./lore
 import ./materials { Material, Supplies, Virtue }
 import ./names
 import ./page { Page, capitalized }
+import ./steps { Reason, Remedy, Step }
 import ./village { Village }
 
 pub fn opening(edit page: Page, village: Village) {
@@ -106,8 +107,55 @@ pub fn after_lesson(edit page: Page, village: Village, custom: Custom) {
   shore(edit page, village)
 }
 
-pub fn options_at_ceremony(edit page: Page) {
+pub fn options_at_ceremony(edit page: Page, village: Village, custom: Custom) {
   page.paragraph("[ask | ask N | trace N | look | sleep | help]")
+  if custom.tended_in != village.year {
+    page.item("", "[One chance: repair N | explain N | sing N | warn N | drop N]")
+  }
+}
+
+pub fn after_remedy(
+  edit page: Page,
+  village: Village,
+  custom: Custom,
+  step_index: Size,
+  remedy: Remedy,
+) {
+  keeper = names.person(village.seed, village.year, :keeper(custom.craft))
+  step = custom.steps[step_index]
+  deed = festivals.deed(village, step)
+  page.paragraph(match remedy {
+    :repair => "You roll up your sleeves and show them how to {deed}. {keeper} thinks it a shocking novelty, but they will do it your way."
+    :drop => "You tell them never again to {deed}. {keeper} takes it hard, and gives the order."
+    :tell(reason) => "{telling(reason)} {keeper} {reaction(step)}"
+  })
+
+  page.paragraph(festivals.verdict(custom))
+  options_at_ceremony(edit page, village, custom)
+}
+
+fn telling(reason: Reason) -> Text {
+  match reason.manner {
+    :explanation => "You tell them that {reason.words}."
+    :song => "You sing until they all have it by heart: \"{capitalized(reason.words)}.\""
+    :warning => "You lower your voice, and say that it must be done, or else {reason.words}."
+  }
+}
+
+fn reaction(step: Step) -> Str {
+  if not step.is_understood() {
+    return "goes pale, and swears that it will never be neglected."
+  }
+
+  if step.act.action.effect is :spoils(_) {
+    return "is appalled. They may give it up, if they remember why for long enough."
+  }
+
+  if step.has_decayed() {
+    return "sees the point. They may put it right, if they remember why for long enough."
+  }
+
+  "sees the point, and promises to tell the children."
 }
 
 pub fn farewell(edit page: Page, village: Village) {
@@ -164,6 +212,19 @@ pub fn help(edit page: Page) {
   page.paragraph("At the ceremony that you last watched:")
   entry(edit page, "ask [N]", "Question its keepers about it, or about one step.")
   entry(edit page, "trace N", "Have the chronicler look up where a step really came from.")
+
+  page.paragraph("Once for each ceremony, on each visit:")
+  entry(
+    edit page,
+    "repair N",
+    "Have a step done properly from today, even a lost one. They won't know why, so it may slip again.",
+  )
+  entry(
+    edit page,
+    "explain N [WORDS]",
+    "Give the reason back, and leave them to act on it in their own time. You may also sing or warn.",
+  )
+  entry(edit page, "drop N", "Put a stop to a step.")
 }
 
 fn entry(edit page: Page, command: Str, meaning: Str) {

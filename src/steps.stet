@@ -1,6 +1,6 @@
 // One step of a ceremony, and what ten years can do to it.
 import random { Rng }
-import ./acts { Act, Scale, is_plainly_useful }
+import ./acts { Act, Scale, is_plainly_useful, is_really_done }
 import ./crafts { Incident }
 import ./materials { Material, Supplies }
 
@@ -36,6 +36,9 @@ pub fn Origin.entry(self) -> Size {
   }
 }
 
+// What the player can do about a step.
+pub type Remedy = tell(Reason) | repair | drop
+
 pub type Change =
   | forgot(Reason)
   | forgot_incident
@@ -45,6 +48,8 @@ pub type Change =
   | withered(Scale)
   | replaced(missing: Material, substitute: Material)
   | put_right
+  | given_up  // by people who understood the harm in it
+  | remedied(Remedy)
 
 pub data DatedChange { year: Int, change: Change }
 
@@ -88,7 +93,12 @@ pub fn Step.age(edit self, times: Times, edit rng: Rng) {
   @drift_in_belief(times.year, times.gossip, edit rng)
   @replace_scarce_material(times, edit rng)
 
-  if @is_understood() and @has_decayed() {
+  if @is_understood() and @act.action.effect is :spoils(_) {
+    if happens(mending_chance, edit rng) {
+      @abandon()
+      @record(times.year, :given_up)
+    }
+  } else if @is_understood() and @has_decayed() {
     if happens(mending_chance, edit rng) {
       @restore(times.supplies)
       @record(times.year, :put_right)
@@ -112,8 +122,29 @@ pub spec fn is_later_form(earlier: Step, later: Step) -> Bool {
 
 pub fn happens(percent: Int, edit rng: Rng) -> Bool { rng.below(100) < percent }
 
+pub fn Step.apply(edit self, remedy: Remedy, year: Int, supplies: Supplies) {
+  claim @origin == old @origin and @act.action == (old @act).action
+
+  // Words alone change nothing that's done, and a repair always makes the step count.
+  claim if remedy is :tell(_) { @act == old @act }
+  claim if remedy == :repair { is_really_done(@act) }
+
+  match remedy {
+    :tell(reason) => @belief = :told(reason)
+    :repair => @restore(supplies)
+    :drop => @abandon()
+  }
+
+  @record(year, :remedied(remedy))
+}
+
+fn Step.abandon(edit self) {
+  @act.scale = :lost
+  @belief = :habit
+}
+
 // Has the step done at its plain size, and with something that works.
-pub fn Step.restore(edit self, supplies: Supplies) {
+fn Step.restore(edit self, supplies: Supplies) {
   @act.scale = :plain
   virtue = @act.action.virtue else return
   is_fine = @act.has_fit_material() and @act.material is some(material) and supplies.has(material)

@@ -81,3 +81,9 @@ test "a lost step stays as it was" (generated: Step, seed: Int) {
   step.act.scale = :lost
   expect aged(step, 10, seed, Material.all) == step
 }
+
+test "people give up a harmful step if they understand it, and otherwise make more of it" {
+  explained = step_of(:return_to_sea, belief: told(:song))
+  expect villages_where(seed => not aged(explained, 10, seed).act.is_performed()) > 400
+  expect villages_where(seed => not aged(step_of(:return_to_sea), 10, seed).act.is_performed()) == 0
+}

@@ -1,12 +1,13 @@
 // The village through the centuries. Only this module can change its customs or its chronicle.
 import random { Rng }
+import ./acts { is_really_done }
 import ./chronicle { Entry, Event, descends_from }
 import ./crafts { Craft, Incident }
 import ./customs { Custom, keeps_plain_benefits }
 import ./lessons { Lesson, TaughtStep }
 import ./materials { Material, Supplies }
 import ./refusals { Refusal }
-import ./steps { Step, happens }
+import ./steps { Remedy, Step, happens }
 
 // All chances are percentages, for one decade.
 const shortage_chance = 7
@@ -80,6 +81,35 @@ pub fn Village.teach(edit self, lesson: Lesson) {
   @customs.push(custom)
 }
 
+// Spends this visit's one chance with the custom at `index`.
+pub fn Village.tend(edit self, index: Size, step_index: Size, remedy: Remedy) {
+  require index < @customs.size and step_index < @customs[index].steps.size
+  spec before = old @customs[index]
+  claim if before.tended_in == @year { fails }
+  claim if succeeds { @customs[index].tended_in == @year }
+  claim if fails { identical(self, old self) }
+
+  // The chance is a real one: a step that no longer counts can be made to count again.
+  claim if remedy == :repair
+      and before.taught_in < @year
+      and before.tended_in < @year
+      and not is_really_done(before.steps[step_index].act) {
+    succeeds and is_really_done(@customs[index].steps[step_index].act)
+  }
+
+  // It costs nothing at any other ceremony.
+  claim @year == old @year and @customs.size == (old @customs).size
+  claim every other, custom in @customs { other == index or custom == (old @customs)[other] }
+
+  if @customs[index].refusal_of(remedy, step_index, @year) is some(refusal) { fail refusal }
+
+  worked = @customs[index].works()
+  @customs[index].steps[step_index].apply(remedy, @year, @supplies)
+  @customs[index].tended_in = @year
+  @record(@year, :tended(@customs[index].craft))
+  @record_verdict(index, @year, worked)
+}
+
 pub fn Village.pass_century(edit self) {
   claim @year == old @year + 100
   claim all_keep_plain_benefits(old @customs, @customs)
@@ -115,9 +145,14 @@ fn Village.age_custom(edit self, index: Size, year: Int) {
   @customs[index].age(year, @supplies, recent.last(), edit @rng)
   if happens(incident_chance, edit @rng) { @have_incident(index, year, recent) }
 
+  if @customs[index].works() { @customs[index].good_years += 10 }
+  @record_verdict(index, year, worked)
+}
+
+// The chronicle only notes when a custom starts or stops working.
+fn Village.record_verdict(edit self, index: Size, year: Int, worked: Bool) {
   craft = @customs[index].craft
   works = @customs[index].works()
-  if works { @customs[index].good_years += 10 }
   if worked and not works { @record(year, :stopped_working(craft)) }
   if works and not worked { @record(year, :started_working(craft)) }
 }

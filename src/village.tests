@@ -1,3 +1,5 @@
+import ./steps { Reason }
+
 fn taught(craft: Craft, seed: Int) -> Village {
   var village = Village(seed)
   village.teach(Lesson(craft, village.supplies))
@@ -74,4 +76,46 @@ test "ceremonies pick up steps, each from an incident during that same ceremony"
     expect incident.action == step.act.action and (incident.craft else craft) == craft
     expect village.chronicle.has(Entry { year, event: :befell(incident, craft) })
   }
+}
+
+// Fish taught with chalk, a century on. The warning keeps anyone from learning better.
+fn with_chalked_fish(seed: Int) -> Village {
+  var village = Village(seed), lesson = Lesson(:fish, village.supplies)
+  lesson.choose_material(3, :chalk, village.supplies)
+  lesson.give_reason(3, :warning, "")
+  village.teach(lesson)
+  village.pass_century()
+  village
+}
+
+test "a repair works at once and leaves the belief, and an explanation does the opposite" (
+  seed: Int,
+) {
+  var repaired = with_chalked_fish(seed), explained = with_chalked_fish(seed)
+  before = copy repaired.customs[0].steps[3]
+  repaired.tend(0, 3, :repair)
+  expect repaired.customs[0].steps[3].act.takes_effect()
+  expect repaired.customs[0].steps[3].belief == before.belief
+
+  remedy = Remedy.tell(Reason { manner: :explanation, words: "salt dries it" })
+  if before.act.is_performed() {
+    explained.tend(0, 3, remedy)
+    expect explained.customs[0].steps[3].act == before.act
+    expect explained.customs[0].steps[3].is_understood()
+  } else {
+    expect explained.tend(0, 3, remedy) fails :not_performed
+  }
+}
+
+test "there is one chance for each ceremony on each visit" {
+  var village = with_chalked_fish(1)
+  village.teach(Lesson(:channel, village.supplies))
+  expect village.tend(1, 0, :drop) fails :taught_today
+  village.tend(0, 0, :drop)
+  expect village.tend(0, 3, :repair) fails :second_chance
+
+  village.pass_century()
+  expect village.tend(0, 0, :drop) fails :not_performed
+  village.tend(0, 0, :repair)
+  village.tend(1, 0, :drop)
 }
