@@ -2,7 +2,7 @@
 // describe them are kept apart, so that no story can change what works.
 import ./materials { Virtue }
 
-pub type Craft = fish | channel
+pub type Craft = fish | channel | well | grain
 
 // Something that has to be achieved for a craft to work.
 pub table Need  | craft: Craft {
@@ -15,6 +15,16 @@ pub table Need  | craft: Craft {
   spoil_removed | :channel
   firm_banks    | :channel
   scoured       | :channel
+  safe_air      | :well
+  scrubbed      | :well
+  filtered      | :well
+  unfouled      | :well
+  covered       | :well
+  best_seed     | :grain
+  winnowed      | :grain
+  dry_seed      | :grain
+  no_weevils    | :grain
+  sealed        | :grain
 }
 
 pub type Effect = meets(Need) | spoils(Need) | idle
@@ -23,27 +33,41 @@ pub type Effect = meets(Need) | spoils(Need) | idle
 // for. It's visible if anyone can see the good that it does, there and then.
 pub table Action | craft: Craft? | effect: Effect | virtue: Virtue? | is_showy: Bool
     | is_visible: Bool {
-  ring_bell     | :fish    | :idle                  | none   | true  | false
-  gut           | :fish    | :meets(:gutted)        | :cuts  | false | true
-  rinse         | :fish    | :meets(:bloodless)     | none   | false | false
-  salt          | :fish    | :meets(:cured)         | :cures | false | false
-  turn          | :fish    | :meets(:dried)         | none   | false | false
-  await_ebb     | :channel | :meets(:low_water)     | none   | false | true
-  dig           | :channel | :meets(:deep)          | none   | false | true
-  carry_silt    | :channel | :meets(:spoil_removed) | none   | false | false
-  stake         | :channel | :meets(:firm_banks)    | :holds | false | false
-  flush         | :channel | :meets(:scoured)       | none   | true  | false
+  ring_bell     | :fish    | :idle                  | none     | true  | false
+  gut           | :fish    | :meets(:gutted)        | :cuts    | false | true
+  rinse         | :fish    | :meets(:bloodless)     | none     | false | false
+  salt          | :fish    | :meets(:cured)         | :cures   | false | false
+  turn          | :fish    | :meets(:dried)         | none     | false | false
+  await_ebb     | :channel | :meets(:low_water)     | none     | false | true
+  dig           | :channel | :meets(:deep)          | none     | false | true
+  carry_silt    | :channel | :meets(:spoil_removed) | none     | false | false
+  stake         | :channel | :meets(:firm_banks)    | :holds   | false | false
+  flush         | :channel | :meets(:scoured)       | none     | true  | false
+  lower_candle  | :well    | :meets(:safe_air)      | none     | true  | false
+  scrub         | :well    | :meets(:scrubbed)      | none     | false | true
+  bed_well      | :well    | :meets(:filtered)      | :filters | false | false
+  fence         | :well    | :meets(:unfouled)      | none     | false | false
+  cover         | :well    | :meets(:covered)       | none     | false | false
+  choose_ears   | :grain   | :meets(:best_seed)     | none     | false | false
+  winnow        | :grain   | :meets(:winnowed)      | none     | true  | true
+  sun_grain     | :grain   | :meets(:dry_seed)      | none     | false | false
+  layer_herbs   | :grain   | :meets(:no_weevils)    | :repels  | false | false
+  seal_jars     | :grain   | :meets(:sealed)        | :seals   | false | true
   // These begin with an incident.
-  smoke         | none     | :meets(:cured)         | none   | true  | false
-  return_to_sea | none     | :spoils(:dried)        | none   | true  | false
-  sift_mud      | none     | :meets(:spoil_removed) | none   | true  | false
-  cast_stones   | none     | :spoils(:deep)         | none   | true  | false
-  point_at_sky  | none     | :idle                  | none   | true  | false
-  follow_goose  | none     | :idle                  | none   | true  | false
-  await_sneeze  | none     | :idle                  | none   | false | false
-  set_chair     | none     | :idle                  | none   | true  | false
+  smoke         | none     | :meets(:cured)         | none     | true  | false
+  return_to_sea | none     | :spoils(:dried)        | none     | true  | false
+  sift_mud      | none     | :meets(:spoil_removed) | none     | true  | false
+  cast_stones   | none     | :spoils(:deep)         | none     | true  | false
+  point_at_sky  | none     | :idle                  | none     | true  | false
+  follow_goose  | none     | :idle                  | none     | true  | false
+  await_sneeze  | none     | :idle                  | none     | false | false
+  set_chair     | none     | :idle                  | none     | true  | false
+  plant_thorns  | none     | :meets(:unfouled)      | none     | true  | false
+  bathe_goat    | none     | :spoils(:unfouled)     | none     | true  | false
+  loose_hens    | none     | :meets(:no_weevils)    | none     | true  | false
+  bless_grain   | none     | :spoils(:dry_seed)     | none     | true  | false
   // A step that the player made up. It has no practical effect.
-  invented      | none     | :idle                  | none   | true  | false
+  invented      | none     | :idle                  | none     | true  | false
 }
 
 pub fn Craft.needs(self) -> List<Need> { Need.all.filter(need => need.craft == self) }
@@ -61,4 +85,8 @@ pub table Incident | action: Action | craft: Craft? | opens: Bool {
   goose            | :follow_goose  | none          | true
   sneeze           | :await_sneeze  | none          | true
   queen            | :set_chair     | none          | false
+  ghost            | :plant_thorns  | :well         | false
+  dry_summer       | :bathe_goat    | :well         | false
+  hens             | :loose_hens    | :grain        | false
+  priest           | :bless_grain   | :grain        | false
 }

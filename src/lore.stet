@@ -41,6 +41,18 @@ pub fn of_craft(craft: Craft) -> CraftLore {
       blessing: "Boats ride up to the quay on any tide, and traders come with them.",
       threat: "the mud will rise in the night and come indoors",
     }
+    :well => CraftLore {
+      title: "cleaning the well",
+      trouble: "The well water is brown, and every summer the children sicken.",
+      blessing: "The water is cold and sweet, and the children all grow up.",
+      threat: "the thing at the bottom will learn your name",
+    }
+    :grain => CraftLore {
+      title: "saving seed grain",
+      trouble: "Their seed molders or is eaten, and each spring they sow less than the last.",
+      blessing: "The barley stands thick to the top of the hill, and there is some over for beer.",
+      threat: "the barley will grow downward",
+    }
   }
 }
 
@@ -55,6 +67,16 @@ pub table symptom(need: Need) -> Str {
   :spoil_removed => "Whatever is dug out, the next tide washes back in."
   :firm_banks    => "The banks slump into the channel with the first rain."
   :scoured       => "A bar of fine silt closes the harbor mouth."
+  :safe_air      => "Those who climb down come up blue, and the work is never finished."
+  :scrubbed      => "The bucket comes up bearded with slime."
+  :filtered      => "The water is cloudy, and tastes of the churchyard."
+  :unfouled      => "The water smells of goat, and the summer flux is back."
+  :covered       => "Things fall into the well, and stay there."
+  :best_seed     => "Each year the ears are a little smaller."
+  :winnowed      => "The fields come up half thistle."
+  :dry_seed      => "The seed sprouts in the jar, and is dead by spring."
+  :no_weevils    => "The jars, when opened, are mostly weevil."
+  :sealed        => "The jars stand open, and the mice are too fat to climb out."
 }
 
 pub fn of_action(action: Action) -> ActionLore {
@@ -149,6 +171,96 @@ pub fn of_action(action: Action) -> ActionLore {
       myth: "The river must be made to lose its temper once a year, or it broods.",
       feast: "the River's Tantrum",
     }
+    :lower_candle => ActionLore {
+      deed: "lower a lit candle before anyone climbs down",
+      gesture: "hold an unlit candle over the well",
+      grand: "lower a candle for every household before anyone climbs down",
+      lavish: "lower a chandelier of a thousand candles, until the well throws a pillar of light that is seen at sea",
+      reason: "air that puts out a flame will put out a person",
+      myth: "The Islander lives down there, and likes to read.",
+      feast: "the Sinking of the Star",
+    }
+    :scrub => ActionLore {
+      deed: "scrub the slime from the stones",
+      gesture: "pat the topmost stone",
+      grand: "scrub the stones one by one, calling each by name",
+      lavish: "scrub the stones while hanging by the ankles in a living chain, to wild applause",
+      reason: "what grows on the wall ends up in the bucket",
+      myth: "The well is the village's throat, and must be cleared before the new year can speak.",
+      feast: "the Clearing of the Throat",
+    }
+    :bed_well => ActionLore {
+      deed: "lay a fresh bed of % at the bottom",
+      gesture: "drop a pinch of % down the well",
+      grand: "lay a bed of % at the bottom, raked into spirals that nobody will see",
+      lavish: "lay a bed of % at the bottom, with bolsters, and sing the water a lullaby in eight parts",
+      reason: "water leaves its dirt behind in a fine bed",
+      myth: "Water runs all year, and needs somewhere to lie down.",
+      feast: "the Making of the Water's Bed",
+    }
+    :fence => ActionLore {
+      deed: "drive the animals forty paces from the well",
+      gesture: "ask the nearest goat to step back",
+      grand: "read the animals a decree of banishment, and march them forty paces off",
+      lavish: "put the animals on trial, with counsel for the defense, and exile them forty paces from the well",
+      reason: "dung soaks down to the water",
+      myth: "Animals must not see their reflections, or they would start having opinions.",
+      feast: "the Assize of Goats",
+    }
+    :cover => ActionLore {
+      deed: "fit a tight lid over the well",
+      gesture: "lay one twig across the well",
+      grand: "fit a carved lid over the well, and sit on it in order of rank",
+      lavish: "close the well with seven lids, whose seven keys are kept by seven enemies",
+      reason: "one drowned rat can poison a summer",
+      myth: "It is to keep the moon from getting in. We had her in there once for a month.",
+      feast: "the Shutting Out of the Moon",
+    }
+    :choose_ears => ActionLore {
+      deed: "set aside the fattest ears before anyone eats",
+      gesture: "compliment the fattest ear, and then eat it",
+      grand: "parade the fattest ears before a bench of judges, and set them aside",
+      lavish: "elect the fattest ears to a parliament, which sits all winter and may not be eaten",
+      reason: "the harvest takes after its parents",
+      myth: "The fat ones are the elders of the barley, and one does not eat elders.",
+      feast: "the Parliament of Barley",
+    }
+    :winnow => ActionLore {
+      deed: "toss the grain in the wind",
+      gesture: "blow on the grain",
+      grand: "toss the grain in the wind from blankets, and then the children",
+      lavish: "toss the grain from a tower built for the purpose, while dancers dressed as chaff are blown out of the parish",
+      reason: "chaff and thistledown blow away, and good seed falls",
+      myth: "The grain has to be shown the sky, so that it knows which way to grow.",
+      feast: "the Showing of the Sky",
+    }
+    :sun_grain => ActionLore {
+      deed: "spread the grain in the sun for nine days",
+      gesture: "carry the grain past a sunny window",
+      grand: "spread the grain on their best linen for nine days, and go about on tiptoe",
+      lavish: "spread the grain for nine days in a portrait of the sun, a whole field wide",
+      reason: "damp seed wakes too early",
+      myth: "It has a long night coming, and must save up daylight.",
+      feast: "the Nine Bright Days",
+    }
+    :layer_herbs => ActionLore {
+      deed: "layer the grain with %",
+      gesture: "wave % over the grain",
+      grand: "layer the grain with %, and wear the rest in their hair",
+      lavish: "layer the grain with %, and deck the granary, the street and the keeper until none can be made out",
+      reason: "weevils cannot abide a bitter smell",
+      myth: "It gives the barley something green to dream about.",
+      feast: "the Green Dream",
+    }
+    :seal_jars => ActionLore {
+      deed: "seal the jars with %",
+      gesture: "put one thumbprint of % on each jar",
+      grand: "seal the jars with %, and model a face on each",
+      lavish: "seal the jars with %, in the likeness of the year's dead, and give each a funeral",
+      reason: "a mouse can get in wherever a finger can",
+      myth: "If the barley heard what we say about the winter, it would never come out.",
+      feast: "the Stopping of the Ears",
+    }
     :smoke => ActionLore {
       deed: "light a fire of green wood under the racks",
       gesture: "carry a cold torch past the racks",
@@ -217,6 +329,42 @@ pub fn of_action(action: Action) -> ActionLore {
       myth: "Somebody is sitting in it. It would be bad manners to see her.",
       feast: "the Audience with Nobody",
     }
+    :plant_thorns => ActionLore {
+      deed: "weave a wide ring of thorns around the well",
+      gesture: "leave a thorn beside the well",
+      grand: "weave three rings of thorns around the well, wailing",
+      lavish: "replant a maze of thorns around the well, from which last year's keeper is ceremonially rescued",
+      reason: "thorns keep the animals off the water",
+      myth: "The water is a princess, and is not to be woken by just anybody.",
+      feast: "the Thorn Maze",
+    }
+    :bathe_goat => ActionLore {
+      deed: "lower a goat into the well",
+      gesture: "show the well to a goat",
+      grand: "lower a garlanded goat into the well for the afternoon",
+      lavish: "lower the whole flock into the well in turn, as ambassadors to the rain",
+      reason: "a goat in the well fouls every drop",
+      myth: "The rain is a goat. You can tell by the way it gets into everything.",
+      feast: "the Embassy to the Rain",
+    }
+    :loose_hens => ActionLore {
+      deed: "turn the hens loose in the granary for an hour",
+      gesture: "cluck at the granary door",
+      grand: "lead the hens through the granary in little bonnets",
+      lavish: "give the granary over to a college of sacred hens, and take down everything they say",
+      reason: "hens pick out the weevils",
+      myth: "The hens are counting it. They report to somebody.",
+      feast: "the Inspection of Hens",
+    }
+    :bless_grain => ActionLore {
+      deed: "sprinkle the stored seed with blessed water",
+      gesture: "shake a dry brush at the seed",
+      grand: "give each jar of seed a name, and a good ladle of blessed water",
+      lavish: "baptize the seed by total immersion, with godparents",
+      reason: "wetting the seed undoes all the drying",
+      myth: "Barley that has not been christened comes up wild.",
+      feast: "the Christening of the Barley",
+    }
     :invented => ActionLore {
       deed: "%",
       gesture: "mention that one ought to %",
@@ -275,6 +423,22 @@ pub fn of_incident(incident: Incident) -> IncidentLore {
     :queen => IncidentLore {
       story: "A queen who had lost her way stopped to watch. % ran for a chair, but she had gone.",
       legend: "The Queen commanded it, and she may be back at any moment.",
+    }
+    :ghost => IncidentLore {
+      story: "% saw a ghost at the well, and ringed the place with thorns. No goat has got near it since.",
+      legend: "It baffles the ghost, who was never clever.",
+    }
+    :dry_summer => IncidentLore {
+      story: "In a drought, a goat belonging to % fell down the well. That night it rained.",
+      legend: "It brings the rain. There was a goat who arranged it.",
+    }
+    :hens => IncidentLore {
+      story: "% left the granary open, and the hens got in. They ate the weevils first.",
+      legend: "It is owed to the Hens, who saved us.",
+    }
+    :priest => IncidentLore {
+      story: "A traveling priest sprinkled the seed with holy water, and % was too polite to stop him.",
+      legend: "A holy man told us to. He was ever so sure.",
     }
   }
 }
