@@ -53,30 +53,52 @@ pub fn of_craft(craft: Craft) -> CraftLore {
       blessing: "The barley stands thick to the top of the hill, and there is some over for beer.",
       threat: "the barley will grow downward",
     }
+    :beacon => CraftLore {
+      title: "keeping the beacon",
+      trouble: "Boats that are caught out after dark come home by luck, or in pieces.",
+      blessing: "The boats come home on the blackest nights, and there are few widows.",
+      threat: "the drowned will come home instead",
+    }
+    :wounds => CraftLore {
+      title: "dressing wounds",
+      trouble: "A slip with a fishhook can kill a strong man in nine days.",
+      blessing: "Cuts close clean, and the village is full of old people showing off their scars.",
+      threat: "the wound will open its mouth and tell your secrets",
+    }
   }
 }
 
 // What anyone could notice when the need isn't met.
 pub table symptom(need: Need) -> Str {
-  :gutted        => "The stored fish swell and burst at the belly."
-  :bloodless     => "The stored fish go black and sour along the bone."
-  :cured         => "The stored fish are crawling before the first frost."
-  :dried         => "The stored fish are damp, and furred with mold."
-  :low_water     => "The diggers stand chest-deep, and never reach the bottom."
-  :deep          => "The channel is so shallow that herons walk across it."
-  :spoil_removed => "Whatever is dug out, the next tide washes back in."
-  :firm_banks    => "The banks slump into the channel with the first rain."
-  :scoured       => "A bar of fine silt closes the harbor mouth."
-  :safe_air      => "Those who climb down come up blue, and the work is never finished."
-  :scrubbed      => "The bucket comes up bearded with slime."
-  :filtered      => "The water is cloudy, and tastes of the churchyard."
-  :unfouled      => "The water smells of goat, and the summer flux is back."
-  :covered       => "Things fall into the well, and stay there."
-  :best_seed     => "Each year the ears are a little smaller."
-  :winnowed      => "The fields come up half thistle."
-  :dry_seed      => "The seed sprouts in the jar, and is dead by spring."
-  :no_weevils    => "The jars, when opened, are mostly weevil."
-  :sealed        => "The jars stand open, and the mice are too fat to climb out."
+  :gutted         => "The stored fish swell and burst at the belly."
+  :bloodless      => "The stored fish go black and sour along the bone."
+  :cured          => "The stored fish are crawling before the first frost."
+  :dried          => "The stored fish are damp, and furred with mold."
+  :low_water      => "The diggers stand chest-deep, and never reach the bottom."
+  :deep           => "The channel is so shallow that herons walk across it."
+  :spoil_removed  => "Whatever is dug out, the next tide washes back in."
+  :firm_banks     => "The banks slump into the channel with the first rain."
+  :scoured        => "A bar of fine silt closes the harbor mouth."
+  :safe_air       => "Those who climb down come up blue, and the work is never finished."
+  :scrubbed       => "The bucket comes up bearded with slime."
+  :filtered       => "The water is cloudy, and tastes of the churchyard."
+  :unfouled       => "The water smells of goat, and the summer flux is back."
+  :covered        => "Things fall into the well, and stay there."
+  :best_seed      => "Each year the ears are a little smaller."
+  :winnowed       => "The fields come up half thistle."
+  :dry_seed       => "The seed sprouts in the jar, and is dead by spring."
+  :no_weevils     => "The jars, when opened, are mostly weevil."
+  :sealed         => "The jars stand open, and the mice are too fat to climb out."
+  :lit            => "The lamp gutters out before the boats are in."
+  :bright         => "The light is too dim to be seen beyond the surf."
+  :aligned        => "Boats steer faithfully by the light, straight onto the reef."
+  :only_light     => "From the sea there are a dozen lights, and boats pick the wrong one."
+  :heard          => "Every fog costs a boat."
+  :clean_hands    => "Wounds fester, and the more they are handled the worse they get."
+  :staunched      => "People bleed to death with great ceremony."
+  :clean_linen    => "The fever passes from one patient to the next."
+  :salved         => "Wounds turn hot and red on the third day."
+  :fresh_dressing => "Wounds begin well, and then rot under the bandage."
 }
 
 pub fn of_action(action: Action) -> ActionLore {
@@ -261,6 +283,96 @@ pub fn of_action(action: Action) -> ActionLore {
       myth: "If the barley heard what we say about the winter, it would never come out.",
       feast: "the Stopping of the Ears",
     }
+    :fill_lamp => ActionLore {
+      deed: "fill the headland lamp with %, and light it",
+      gesture: "show % to the headland lamp",
+      grand: "pass % up the headland from hand to hand, and light the lamp with a shout",
+      lavish: "feed % to a lamp the size of a barn, by whose light people read in the next county",
+      reason: "a boat can steer for what it can see",
+      myth: "It is a spare sun, in case anything should happen to the other.",
+      feast: "the Feeding of the Little Sun",
+    }
+    :wipe_panes => ActionLore {
+      deed: "wipe the soot from the lamp's panes",
+      gesture: "breathe on one pane of the lamp",
+      grand: "wipe the lamp's panes with a bridal veil",
+      lavish: "polish the lamp's panes with the beards of the oldest men, who are carried up for the purpose",
+      reason: "a week's soot halves the light",
+      myth: "The lamp weeps for the drowned, and somebody has to dry its eyes.",
+      feast: "the Drying of the Eye",
+    }
+    :align_lamp => ActionLore {
+      deed: "line the lamp up with the gap in the reef",
+      gesture: "squint out to sea with one eye",
+      grand: "line the lamp up with the gap in the reef, along a row of silent children",
+      lavish: "line the lamp up with the gap in the reef, along a scarlet rope a mile long, held up by swimmers",
+      reason: "the channel moves, and boats go where the light points",
+      myth: "It has to look toward the Island, so that it can tell us when you are coming.",
+      feast: "the Long Look",
+    }
+    :douse_fires => ActionLore {
+      deed: "put out every other light along the shore",
+      gesture: "pinch out one candle, and light it again",
+      grand: "send masked wardens to put out every other light along the shore",
+      lavish: "put out every light for ten miles, and go about blindfold so as not to waste the dark",
+      reason: "one light is a guide, and two are a riddle",
+      myth: "The lamp is jealous.",
+      feast: "the Jealous Night",
+    }
+    :blow_horn => ActionLore {
+      deed: "blow a horn whenever there is fog",
+      gesture: "hum whenever there is fog",
+      grand: "blow twelve horns whenever there is fog, in harmony",
+      lavish: "sound a horn sixty feet long, worked by oxen, at any fog or rumor of fog",
+      reason: "sound goes where light cannot",
+      myth: "The fog is a lost cow, and we are calling her home.",
+      feast: "the Calling of the Cow",
+    }
+    :wash_hands => ActionLore {
+      deed: "scrub both hands to the elbow",
+      gesture: "show the patient both sides of their hands",
+      grand: "scrub to the elbow in seven bowls, each hotter than the last",
+      lavish: "scrub to the elbow, and are carried to the patient with their arms held up by pages",
+      reason: "dirt too small to see gets into the cut",
+      myth: "It is so that Death will not recognize our hands from last time.",
+      feast: "the Disguising of Hands",
+    }
+    :press_wound => ActionLore {
+      deed: "press on the wound until the bleeding stops",
+      gesture: "point at the wound",
+      grand: "press on the wound while the family counts aloud to a thousand",
+      lavish: "press on the wound, with the whole village lined up behind, each leaning on the one in front",
+      reason: "blood sets if it is kept still",
+      myth: "The soul is trying the door, and must be made to think it is locked.",
+      feast: "the Holding of the Door",
+    }
+    :boil_linen => ActionLore {
+      deed: "boil the bandages in a great pot",
+      gesture: "warm the bandages under one arm",
+      grand: "boil the bandages in a copper cauldron, stirring sunwise with an oar",
+      lavish: "boil the bandages in a cauldron that seats twelve, and prophesy from the steam",
+      reason: "boiling kills what the last wound left behind",
+      myth: "A bandage must have suffered, or it would have no sympathy.",
+      feast: "the Ordeal of Linen",
+    }
+    :salve => ActionLore {
+      deed: "dress the wound with %",
+      gesture: "put a dot of % on the patient's nose",
+      grand: "dress the wound with %, and the matching place on each relative",
+      lavish: "coat the patient in % from head to foot, and exhibit the result",
+      reason: "some things will not let rot live near them",
+      myth: "A wound is a mouth, and it will not shut until it has been fed.",
+      feast: "the Feeding of the Small Mouth",
+    }
+    :change_dressing => ActionLore {
+      deed: "change the dressing every day",
+      gesture: "ask after the dressing every day",
+      grand: "change the dressing every day, to a new color",
+      lavish: "change the dressing every dawn, and fly the old ones from a mast as the news",
+      reason: "a wet bandage breeds what it was meant to keep out",
+      myth: "Pain cannot find you if you keep changing your clothes.",
+      feast: "the Changing of the Colors",
+    }
     :smoke => ActionLore {
       deed: "light a fire of green wood under the racks",
       gesture: "carry a cold torch past the racks",
@@ -365,6 +477,42 @@ pub fn of_action(action: Action) -> ActionLore {
       myth: "Barley that has not been christened comes up wild.",
       feast: "the Christening of the Barley",
     }
+    :bar_shutters => ActionLore {
+      deed: "bar every shutter, and sit in the dark",
+      gesture: "draw one curtain",
+      grand: "bar every shutter, and lie under the beds telling stories",
+      lavish: "black out the whole village with sailcloth and turf, and deny to travelers that it is there",
+      reason: "shuttered houses cannot be mistaken for the beacon",
+      myth: "The night likes to think it has the place to itself.",
+      feast: "the Night of Nobody Home",
+    }
+    :carry_torches => ActionLore {
+      deed: "dance along the cliffs with torches",
+      gesture: "shuffle along the cliffs with unlit sticks",
+      grand: "dance along the cliffs with a torch in each hand, on every dark night",
+      lavish: "light bonfires on every cliff, and roll burning wheels between them",
+      reason: "boats steer for the torches and strike the cliffs",
+      myth: "The lamp is a mother, and those are her chicks.",
+      feast: "the Dance of False Harbors",
+    }
+    :pour_spirits => ActionLore {
+      deed: "pour strong spirits over the healer's hands",
+      gesture: "let the healer smell the cork",
+      grand: "pour strong spirits over the healer's hands, while the patient laments the waste",
+      lavish: "stand the healer under a fountain of strong spirits, with the public downstream",
+      reason: "strong spirits clean the hands as well as scrubbing does",
+      myth: "The hands must be drunk, or they would never dare.",
+      feast: "the Drunken Hands",
+    }
+    :touch_relic => ActionLore {
+      deed: "bind on the Holy Rag, which has never been washed",
+      gesture: "wave toward the box where the Holy Rag is kept",
+      grand: "kiss the Holy Rag in turn, and bind it on the wound",
+      lavish: "bring the Holy Rag straight from the last sickbed under a canopy, and bind it on to trumpets",
+      reason: "the rag carries every old fever into the new wound",
+      myth: "It has been on so many wounds that it knows just what to do.",
+      feast: "the Visitation of the Rag",
+    }
     :invented => ActionLore {
       deed: "%",
       gesture: "mention that one ought to %",
@@ -439,6 +587,22 @@ pub fn of_incident(incident: Incident) -> IncidentLore {
     :priest => IncidentLore {
       story: "A traveling priest sprinkled the seed with holy water, and % was too polite to stop him.",
       legend: "A holy man told us to. He was ever so sure.",
+    }
+    :raiders => IncidentLore {
+      story: "% saw raiders offshore. The village sat all night behind its shutters, and was missed.",
+      legend: "It keeps off the raiders. You will notice that there are none.",
+    }
+    :wedding => IncidentLore {
+      story: "% was married on the headland, and the guests danced along the cliffs with torches.",
+      legend: "It was done at the Great Wedding, from which we are all descended.",
+    }
+    :spilled_still => IncidentLore {
+      story: "% upset a jug of spirits over the healer's hands. The patient recovered, and was furious.",
+      legend: "It is to make up for the jug that was spilled. We shall never be done apologizing.",
+    }
+    :relic => IncidentLore {
+      story: "% recovered from a frightful wound, and the bandage was kept as a wonder.",
+      legend: "It is in honor of the Holy Rag.",
     }
   }
 }
