@@ -90,6 +90,14 @@ pub table Action | craft: Craft? | effect: Effect | virtue: Virtue? | is_showy: 
   carry_torches   | none     | :spoils(:only_light)    | none     | true  | false
   pour_spirits    | none     | :meets(:clean_hands)    | none     | true  | false
   touch_relic     | none     | :spoils(:clean_linen)   | none     | true  | false
+  pass_jawbone    | none     | :idle                   | none     | true  | false
+  walk_backward   | none     | :idle                   | none     | false | false
+  chase_hat       | none     | :idle                   | none     | true  | false
+  eat_limpets     | none     | :idle                   | none     | false | false
+  pass_baby       | none     | :idle                   | none     | true  | false
+  bang_pots       | none     | :idle                   | none     | true  | false
+  remove_shoe     | none     | :idle                   | none     | false | false
+  duck_stranger   | none     | :idle                   | none     | true  | false
   // A step that the player made up. It has no practical effect.
   invented        | none     | :idle                   | none     | true  | false
 }
@@ -117,4 +125,12 @@ pub table Incident | action: Action | craft: Craft? | opens: Bool {
   wedding          | :carry_torches | :beacon       | false
   spilled_still    | :pour_spirits  | :wounds       | true
   relic            | :touch_relic   | :wounds       | false
+  whale            | :pass_jawbone  | none          | true
+  feud             | :walk_backward | none          | true
+  tax              | :chase_hat     | none          | false
+  famine           | :eat_limpets   | none          | false
+  birth            | :pass_baby     | none          | false
+  eclipse          | :bang_pots     | none          | true
+  lost_shoe        | :remove_shoe   | none          | true
+  impostor         | :duck_stranger | none          | false
 }

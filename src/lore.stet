@@ -513,6 +513,70 @@ pub fn of_action(action: Action) -> ActionLore {
       myth: "It has been on so many wounds that it knows just what to do.",
       feast: "the Visitation of the Rag",
     }
+    :pass_jawbone => ActionLore {
+      deed: "file in through a whale's jawbone",
+      gesture: "duck slightly, where the jawbone used to be",
+      grand: "file in through a whale's jawbone, screaming politely",
+      lavish: "are swallowed by a wicker whale with forty rowers, and come out at the other end in clean shirts",
+      myth: "Nobody should start anything important without having been eaten first.",
+      feast: "the Swallowing",
+    }
+    :walk_backward => ActionLore {
+      deed: "arrive walking backward",
+      gesture: "glance over one shoulder",
+      grand: "arrive walking backward, saying their goodbyes",
+      lavish: "do the whole morning backward, beginning with the washing-up",
+      myth: "If bad luck is watching, it will think that we are leaving.",
+      feast: "the Backward Morning",
+    }
+    :chase_hat => ActionLore {
+      deed: "chase a man in a tall hat into the sea",
+      gesture: "frown at a hat",
+      grand: "elect a man to wear the tall hat, feast him, and chase him into the sea",
+      lavish: "hunt the Tall Hat across three parishes with hounds, an honor for which families save for years",
+      myth: "The hat is Winter. The man is just whoever is under it.",
+      feast: "the Running of the Hat",
+    }
+    :eat_limpets => ActionLore {
+      deed: "eat one raw limpet each, in silence",
+      gesture: "look at a limpet",
+      grand: "eat a dozen raw limpets each, and compete in not minding",
+      lavish: "sit down to a banquet of thirty courses, each a limpet in disguise",
+      myth: "The limpet holds the land on to the sea. We take on the duty by eating it.",
+      feast: "the Limpet Supper",
+    }
+    :pass_baby => ActionLore {
+      deed: "pass the newest baby from hand to hand",
+      gesture: "pass an imaginary baby from hand to hand",
+      grand: "pass the newest baby from hand to hand, and each give it one piece of advice",
+      lavish: "crown the newest baby, and are governed until sunset by whatever it seems to mean",
+      myth: "The baby has only just come from where the Islander goes, and may have a message.",
+      feast: "the Reign of the Baby",
+    }
+    :bang_pots => ActionLore {
+      deed: "beat on saucepans",
+      gesture: "tap a spoon",
+      grand: "beat on tuned saucepans, in regiments",
+      lavish: "beat on a saucepan so large that it was cast where it stands, and cracks a window every year",
+      myth: "The sun is a heavy sleeper.",
+      feast: "the Great Din",
+    }
+    :remove_shoe => ActionLore {
+      deed: "take off their left shoes",
+      gesture: "loosen their left shoes",
+      grand: "take off their left shoes, and carry them on cushions",
+      lavish: "heap up their left shoes in a pyramid, and spend the next week sorting them out",
+      myth: "One foot for the land, and one for the sea.",
+      feast: "the Hopping",
+    }
+    :duck_stranger => ActionLore {
+      deed: "duck a stranger in the harbor",
+      gesture: "flick water at a stranger",
+      grand: "duck a stranger in the harbor three times, and then adopt him",
+      lavish: "duck strangers in the harbor all day, who come from far inland and pay for the privilege",
+      myth: "One of these days, one of them will turn out to be able to breathe down there.",
+      feast: "the Testing of Strangers",
+    }
     :invented => ActionLore {
       deed: "%",
       gesture: "mention that one ought to %",
@@ -603,6 +667,38 @@ pub fn of_incident(incident: Incident) -> IncidentLore {
     :relic => IncidentLore {
       story: "% recovered from a frightful wound, and the bandage was kept as a wonder.",
       legend: "It is in honor of the Holy Rag.",
+    }
+    :whale => IncidentLore {
+      story: "A whale came ashore in the middle of everything, and % walked into its mouth for a bet.",
+      legend: "The Whale asked it of us, with its last breath.",
+    }
+    :feud => IncidentLore {
+      story: "% would not let a cousin go in first. After three days, they both went in backward.",
+      legend: "It was one of the terms of the peace between the Cousins.",
+    }
+    :tax => IncidentLore {
+      story: "A tax collector came to value the proceedings, and % chased him into the sea.",
+      legend: "It is why we pay no tax. It is in the charter, which is lost.",
+    }
+    :famine => IncidentLore {
+      story: "The winter lasted until June. % kept the village alive on limpets, and never let them forget it.",
+      legend: "It keeps off the Long Winter, which is only sleeping.",
+    }
+    :birth => IncidentLore {
+      story: "% was born in the middle of the work, and was handed along with everything else.",
+      legend: "It is for the Child Who Was Handed Along, who became a bishop.",
+    }
+    :eclipse => IncidentLore {
+      story: "The sun went out at noon. % beat on a saucepan until it came back.",
+      legend: "It keeps the sun from going out again.",
+    }
+    :lost_shoe => IncidentLore {
+      story: "% lost a shoe on the way, and the others each took one off, to be kind.",
+      legend: "It is out of respect for the One-Shoed Keeper.",
+    }
+    :impostor => IncidentLore {
+      story: "A stranger claimed to be the Islander, and ate for a month. % held him under to make sure.",
+      legend: "It is how we tell the true Islander from the false. You had better stand further back.",
     }
   }
 }
