@@ -51,6 +51,7 @@ fn told(village: Village, entry: Entry) -> Text {
     :tended(craft) => "The Islander had words with the keepers of {title(craft)}."
     :befell(incident, craft) =>
       "At the time of {title(craft)}: {lore.story(incident, village.seed, entry.year)}"
+    :reformed(craft) => "{names.person(village.seed, entry.year, :keeper(craft))} preached against the extravagance of {title(craft)}, and had a part of it banned."
     :shortage(material) =>
       "{cause_of_shortage(material)}, and there {verb(material)} no more {material.label}."
     :used_up(material, craft) =>
@@ -105,6 +106,7 @@ fn told_change(change: Change) -> Text {
       "For want of {missing.label} they took {substitute.label}, knowing what was needed."
     }
     :put_right => "Someone who understood it put it right."
+    :banned => "Reformers banned it as a vanity."
     :given_up => "Knowing the harm in it, they gave it up."
     :remedied(:tell(reason)) => "The Islander told them: \"{capitalized(reason.words)}.\""
     :remedied(:repair) => "The Islander showed them how it should be done."

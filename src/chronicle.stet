@@ -8,6 +8,7 @@ pub type Event =
   | taught(Lesson)
   | tended(Craft)  // by the player
   | befell(Incident, during: Craft)
+  | reformed(Craft)
   | shortage(Material)
   | used_up(Material, by: Craft)  // by a lavish ceremony
   | plenty(Material)

@@ -105,7 +105,8 @@ pub fn Custom.adopt(edit self, incident: Incident, entry: Size) {
   }
 }
 
-fn Custom.crowding(self) -> Int {
+// How much of the day its grander steps take up.
+pub fn Custom.crowding(self) -> Int {
   @steps.count(step => step.act.scale == :grand)
     + 2 * @steps.count(step => step.act.scale == :lavish)
 }

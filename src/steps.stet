@@ -49,6 +49,7 @@ pub type Change =
   | replaced(missing: Material, substitute: Material)
   | put_right
   | given_up  // by people who understood the harm in it
+  | banned
   | remedied(Remedy)
 
 pub data DatedChange { year: Int, change: Change }
@@ -136,6 +137,19 @@ pub fn Step.apply(edit self, remedy: Remedy, year: Int, supplies: Supplies) {
   }
 
   @record(year, :remedied(remedy))
+}
+
+// Reformers go for what's lavish, unless people know or can see the good of it.
+pub fn Step.offends_reformers(self) -> Bool {
+  @act.scale == :lavish and not @is_understood() and not @act.has_plain_benefit()
+}
+
+pub fn Step.ban(edit self, year: Int) {
+  proved require @offends_reformers()
+  claim is_later_form(old self, self)
+
+  @abandon()
+  @record(year, :banned)
 }
 
 fn Step.abandon(edit self) {

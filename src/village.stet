@@ -14,7 +14,9 @@ const shortage_chance = 7
 const using_up_chance = 15
 const plenty_chance = 7
 const incident_chance = 14
+const reform_chance = 8
 
+const crowding_for_reform = 7  // A ceremony has to be this overgrown before anyone objects.
 const most_observances = 4  // A ceremony has no room for more steps that began with an incident.
 const years_between_repeats = 300  // The same incident doesn't happen again any sooner.
 
@@ -144,6 +146,7 @@ fn Village.age_custom(edit self, index: Size, year: Int) {
   recent = @incidents_since(year - years_between_repeats)
   @customs[index].age(year, @supplies, recent.last(), edit @rng)
   if happens(incident_chance, edit @rng) { @have_incident(index, year, recent) }
+  if happens(reform_chance, edit @rng) { @reform(index, year) }
 
   if @customs[index].works() { @customs[index].good_years += 10 }
   @record_verdict(index, year, worked)
@@ -182,6 +185,18 @@ fn Village.have_incident(edit self, index: Size, year: Int, recent: [Incident]) 
   entry = @chronicle.size
   @record(year, :befell(incident, craft))
   @customs[index].adopt(incident, entry)
+}
+
+fn Village.reform(edit self, index: Size, year: Int) {
+  require index < @customs.size
+  claim @year == old @year and all_keep_plain_benefits(old @customs, @customs)
+
+  if @customs[index].crowding() < crowding_for_reform { return }
+
+  // They start with the newest addition, and only come to the taught steps when those are gone.
+  target = @customs[index].steps.find_last_where(step => step.offends_reformers()) else return
+  @customs[index].steps[target].ban(year)
+  @record(year, :reformed(@customs[index].craft))
 }
 
 fn Village.change_supplies(edit self, year: Int) {

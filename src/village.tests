@@ -119,3 +119,23 @@ test "there is one chance for each ceremony on each visit" {
   village.tend(0, 0, :repair)
   village.tend(1, 0, :drop)
 }
+
+test "reformers come for an overgrown ceremony, and the chronicle has each ban" {
+  var village = taught(:well, each(0..10))
+  for _ in 0..30 { village.pass_century() }
+  expect village.chronicle.any(entry => entry.event == :reformed(:well))
+
+  for step in village.customs[0].steps {
+    for dated in step.history {
+      if dated.change == :banned {
+        expect village.chronicle.has(Entry { year: dated.year, event: :reformed(:well) })
+      }
+    }
+  }
+}
+
+test "not even reformers end a lavish step whose benefit is plain" (seed: Int) {
+  var village = taught(:grain, seed)
+  for _ in 0..30 { village.pass_century() }
+  expect village.customs[0].performs(:winnow)
+}
