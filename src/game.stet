@@ -59,6 +59,10 @@ fn Game.obey_on_shore(edit self, command: Command, edit page: Page) {
       if @village.refusal_to_teach(craft) is some(refusal) { fail refusal }
       draft = Lesson(craft, @village.supplies)
       if @village.customs.is_empty() { scenes.advice_on_lessons(edit page) }
+      if @village.find(craft) is some(index) {
+        scenes.caution_on_reteaching(edit page, @village, @village.customs[index])
+      }
+
       scenes.lesson(edit page, draft)
       @draft = draft
     }

@@ -99,3 +99,13 @@ test "a refusal doesn't spend the one chance" {
   expect game.say("drop 3") == refusals.message(:second_chance)
   expect not game.say("watch channel").contains("One chance")
 }
+
+test "teaching a craft afresh replaces its custom, and counts as the one chance" {
+  var game = Game(1)
+  _ = game.say("teach fish; drop 4; done; sleep; watch fish; drop 1")
+  expect game.say("teach fish") == refusals.message(:second_chance)
+  expect game.say("sleep; teach fish").contains("it will put an end to")
+  expect game.say("done").contains("It works.")
+  expect game.village.customs.map(custom => (custom.taught_in, custom.steps.size)) == [(200, 5)]
+  expect game.say("watch fish; drop 1") == refusals.message(:taught_today)
+}

@@ -12,7 +12,6 @@ pub type Refusal =
   | lesson_open
   | no_lesson_open
   | second_lesson
-  | already_taught
   | empty_lesson
   | taught_today
   | second_chance
@@ -34,7 +33,6 @@ pub table message(refusal: Refusal) -> Str {
   :lesson_open       => "You are in the middle of a lesson. Type done to teach it, or cancel."
   :no_lesson_open    => "That is for a lesson, and you have not begun one."
   :second_lesson     => "The light is going. There is time for only one lesson on each visit."
-  :already_taught    => "They have a custom for that already."
   :empty_lesson      => "A lesson needs at least one step."
   :taught_today      => "You taught it only today. Give it a hundred years."
   :second_chance     => "The keepers have heard you out once, and will not again this century."

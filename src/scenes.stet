@@ -48,6 +48,10 @@ pub fn shore(edit page: Page, village: Village) {
     for craft in untaught { page.item(label(craft), lore.of_craft(craft).trouble) }
   }
 
+  if untaught.is_empty() and not village.has_taught_today() {
+    page.paragraph("You have taught them all you know, but you can teach any of it afresh.")
+  }
+
   page.paragraph(suggestion(village, untaught))
 }
 
@@ -79,6 +83,12 @@ pub fn lesson(edit page: Page, draft: Lesson) {
 pub fn advice_on_lessons(edit page: Page) {
   page.paragraph(
     "You can teach it as it stands, or change how you tell it. Reasons are soon forgotten, and dull steps follow them, but you may put one reason to a song and make one a warning."
+  )
+}
+
+pub fn caution_on_reteaching(edit page: Page, village: Village, custom: Custom) {
+  page.paragraph(
+    "If you go through with this lesson, it will put an end to {festivals.title(village, custom)}, and all that has grown up around it."
   )
 }
 

@@ -65,14 +65,22 @@ pub fn Village.has_taught_today(self) -> Bool { @customs.any(custom => custom.ta
 
 pub fn Village.refusal_to_teach(self, craft: Craft) -> Refusal? {
   if @has_taught_today() { return :second_lesson }
-  if @find(craft) is not none { return :already_taught }
+  if @find(craft) is some(index) and @customs[index].tended_in == @year { return :second_chance }
   none
 }
 
+// Teaching a craft again replaces its custom, and spends the one chance with it.
 pub fn Village.teach(edit self, lesson: Lesson) {
   // There's one lesson a visit.
   claim if (old self).has_taught_today() { fails }
   claim if succeeds { @has_taught_today() }
+
+  // It's no way to get a second chance, with this custom or with any other.
+  claim @year == old @year and @customs.size >= (old @customs).size
+  claim every index, custom in old @customs {
+    if custom.tended_in == @year { @customs[index] == custom }
+  }
+
   claim if fails { identical(self, old self) }
 
   if @refusal_to_teach(lesson.craft) is some(refusal) { fail refusal }
@@ -80,7 +88,7 @@ pub fn Village.teach(edit self, lesson: Lesson) {
 
   custom = Custom(lesson, @year, @chronicle.size)
   @record(@year, :taught(lesson))
-  @customs.push(custom)
+  if @find(lesson.craft) is some(index) { @customs[index] = custom } else { @customs.push(custom) }
 }
 
 // Spends this visit's one chance with the custom at `index`.
