@@ -60,7 +60,7 @@ pub table Action | craft: Craft? | effect: Effect | virtue: Virtue? | is_showy: 
   cover           | :well    | :meets(:covered)        | none     | false | false
   choose_ears     | :grain   | :meets(:best_seed)      | none     | false | false
   winnow          | :grain   | :meets(:winnowed)       | none     | true  | true
-  sun_grain       | :grain   | :meets(:dry_seed)       | none     | false | false
+  sun_grain       | :grain   | :meets(:dry_seed)       | none     | true  | false
   layer_herbs     | :grain   | :meets(:no_weevils)     | :repels  | false | false
   seal_jars       | :grain   | :meets(:sealed)         | :seals   | false | true
   fill_lamp       | :beacon  | :meets(:lit)            | :burns   | false | true

@@ -8,14 +8,14 @@ import ./materials { Material, Supplies }
 const myth_chance = 16
 const fading_memory_chance = 14
 const growth_chance = 13
-const withering_chance = 15
+const withering_chance = 12
 const mending_chance = 30
 
 // A way of passing on a reason. A warning lasts, but doesn't say what the step is for.
 pub table Manner | forgetting_chance: Int | gives_understanding: Bool {
   explanation    | 15                     | true
-  song           | 4                      | true
-  warning        | 5                      | false
+  song           | 2                      | true
+  warning        | 2                      | false
 }
 
 pub data Reason { manner: Manner, words: Text }
@@ -107,7 +107,7 @@ pub fn Step.age(edit self, times: Times, edit rng: Rng) {
   } else if @is_impressive() {
     if happens(growth_chance, edit rng) { @grow(times.year) }
   } else if not @is_understood() and not @act.has_plain_benefit() {
-    chance = withering_chance + 2 * times.crowding
+    chance = withering_chance + times.crowding
     if happens(if @belief == :habit { chance } else { chance / 2 }, edit rng) {
       @wither(times.year)
     }

@@ -10,8 +10,8 @@ import ./refusals { Refusal }
 import ./steps { Remedy, Step, happens }
 
 // All chances are percentages, for one decade.
-const shortage_chance = 7
-const using_up_chance = 15
+const shortage_chance = 6
+const using_up_chance = 12
 const plenty_chance = 7
 const incident_chance = 14
 const reform_chance = 8

@@ -139,3 +139,58 @@ test "not even reformers end a lavish step whose benefit is plain" (seed: Int) {
   for _ in 0..30 { village.pass_century() }
   expect village.customs[0].performs(:winnow)
 }
+
+// Sings the step whose material matters, and makes a warning of a dull one that nobody sees the use
+// of.
+fn careful_lesson(craft: Craft) -> Lesson {
+  var lesson = Lesson(craft, Supplies())
+  at_risk = List
+    .filled_by(lesson.steps.size, index => index)
+    .filter(
+      index => not (lesson.steps[index].action.is_visible or lesson.steps[index].action.is_showy)
+    )
+    .sorted_by(index => lesson.steps[index].material is none)
+  lesson.give_reason(at_risk[0], :song, "")
+  lesson.give_reason(at_risk[1], :warning, "")
+  lesson
+}
+
+// Stops a harmful step if there is one, and otherwise repairs the useful one that's furthest gone.
+fn Village.tend_sensibly(edit self) {
+  steps = copy @customs[0].steps
+  if steps.find_where(step => step.act.action.effect is :spoils(_) and step.act.is_performed())
+      is some(index) {
+    return @tend(0, index, :drop)
+  }
+
+  worst = steps.find_min_by(step => {
+    (not (step.act.action.effect is :meets(_) and step.has_decayed()), step.act.takes_effect())
+  })
+
+  if worst is some(index) and steps[index].has_decayed() { @tend(0, index, :repair) }
+}
+
+// The percentage of five centuries in which the custom works, over many villages.
+fn share_of_good_years(lesson: Lesson, is_tended: Bool) -> Int {
+  var good_years = 0
+  for seed in 0..100 {
+    var village = Village(seed)
+    village.teach(lesson)
+    for _ in 0..5 {
+      village.pass_century()
+      if is_tended { village.tend_sensibly() }
+    }
+
+    good_years += village.customs[0].good_years
+  }
+
+  good_years / 500
+}
+
+test "careful teaching pays, and so does tending, but neither is a sure thing" {
+  craft = each(Craft.all)
+  careless = share_of_good_years(Lesson(craft, Supplies()), false)
+  careful = share_of_good_years(careful_lesson(craft), false)
+  tended = share_of_good_years(careful_lesson(craft), true)
+  expect careless + 10 <= careful and careful + 10 <= tended and tended <= 95
+}
