@@ -28,11 +28,11 @@ pub fn trace_descent(edit page: Page, village: Village, step: Step) {
       entry.year,
       "The Islander taught: {festivals.taught_deed(taught)}, {lore.clause(taught.reason)}.",
     )
-  } else {
+  } else if village.incident_behind(step) is some((incident, year)) {
     dated(
       edit page,
-      entry.year,
-      "{told(village, entry)} From then on, it was the custom to {festivals.deed(village, step)}.",
+      year,
+      "{lore.story(incident, village.seed, year)} From then on, it was the custom to {festivals.deed(village, step)}.",
     )
   }
 
@@ -48,10 +48,9 @@ fn dated(edit page: Page, year: Int, text: Str) {
 fn told(village: Village, entry: Entry) -> Text {
   match entry.event {
     :taught(lesson) => "The Islander gave a lesson in {title(lesson.craft)}."
-    :tended(craft) => "The Islander had words with the keepers of {title(craft)}."
-    :befell(incident, craft) =>
-      "At the time of {title(craft)}: {lore.story(incident, village.seed, entry.year)}"
-    :reformed(craft) => "{names.person(village.seed, entry.year, :keeper(craft))} preached against the extravagance of {title(craft)}, and had a part of it banned."
+    :tended(craft) => "The Islander had words with the keepers about {title(craft)}."
+    :befell(incident, craft) => "{lore.story(incident, village.seed, entry.year)} It left its mark on the custom of {title(craft)}."
+    :reformed(craft) => "{names.person(village.seed, entry.year, :keeper(craft))} preached against extravagance, and had one of the rites of {title(craft)} banned."
     :shortage(material) =>
       "{cause_of_shortage(material)}, and there {verb(material)} no more {material.label}."
     :used_up(material, craft) =>
@@ -83,7 +82,7 @@ fn told_change(change: Change) -> Text {
   match change {
     :forgot(reason) => match reason.manner {
       :explanation => "The last person who knew the reason died."
-      :song => "The song was still sung, but nobody listened to the words."
+      :song => "The song went out of fashion, and its sense went with it."
       :warning => "Nobody could recall what it was they were afraid of."
     }
     :forgot_incident => "Nobody was left who could say how it began."
@@ -100,7 +99,10 @@ fn told_change(change: Change) -> Text {
       :skimped => "It began to be hurried."
       else => "People tired of it, and it was done more simply."
     }
-    :replaced(missing, substitute) => if substitute.look == missing.look {
+    :replaced(missing, substitute) => if missing.virtue is not none
+        and substitute.virtue == missing.virtue {
+      "For want of {missing.label} they took {substitute.label}, which served as well."
+    } else if substitute.look == missing.look {
       "For want of {missing.label} they took {substitute.label}, which looked much the same."
     } else {
       "For want of {missing.label} they took {substitute.label}, knowing what was needed."

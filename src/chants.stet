@@ -2,6 +2,11 @@
 import unicode
 import ./page { capitalized }
 
+const small_words: List<Text> = [
+  "the", "and", "that", "than", "though", "their", "them", "they", "what", "where", "which", "will",
+  "with", "into", "from", "some", "cannot", "does", "else", "your",
+]
+
 const most_words = 4
 const longest_stem = 5  // in characters
 
@@ -23,14 +28,17 @@ pub fn worn(text: Str, centuries: Int) -> Text? {
   "{capitalized(phrases.join(", "))}!"
 }
 
-// The longest few, in their own order.
+// The longest few, in their own order. Small words count only if there are too few others.
 fn weightiest_words(text: Str) -> List<Text> {
   lower = unicode.lower(text)
   words = unicode
     .split_where(lower, char => not unicode.is_letter(char))
     .filter(word => not word.is_empty())
-  by_length =
-    List.filled_by(words.size, index => index).sorted_by(index => -words[index].char_count())
+  by_length = List
+    .filled_by(words.size, index => index)
+    .sorted_by(
+      index => (small_words.has(words[index]) or words[index].size < 3, -words[index].char_count())
+    )
   by_length.first_items(most_words).sorted().map(index => Text(words[index]))
 }
 
@@ -73,6 +81,7 @@ test "a reason wears down into nonsense" {
   expect worn(reason, 50) == worn(reason, 3)
 }
 
+expect worn("what is left on the bank comes back with the tide", 0) == "Left bank, comes back!"
 expect worn("42 ...", 1) is none
 expect worn("соль сушит", 1) == "Сольaсушит!"
 

@@ -23,12 +23,13 @@ pub fn watch(edit page: Page, village: Village, custom: Custom) {
 }
 
 // The indexes of the steps that the player is shown, in the order of the ceremony. A lost step is
-// shown only if the player taught it, or it was lost since the last visit.
+// shown only if the player taught it, or could have seen it on the last visit.
 pub fn program(village: Village, custom: Custom) -> List<Size> {
   var shown = List<Size>()
   for index, step in custom.steps {
-    has_news = step.history.last() is some(dated) and dated.year > village.year - 100
-    if step.act.is_performed() or step.origin is :lesson(..) or has_news { shown.push(index) }
+    if step.act.is_performed() or step.origin is :lesson(..) or is_missed(village, step) {
+      shown.push(index)
+    }
   }
 
   shown.sorted_by(index => match village.incident_behind(custom.steps[index]) {
@@ -36,6 +37,15 @@ pub fn program(village: Village, custom: Custom) -> List<Size> {
     none => 1
     some(_) => 2
   })
+}
+
+// Nothing happens to a step after it's lost, so its last change is its loss. One that the player
+// stopped today stays too, so that the numbers don't shift during a visit.
+fn is_missed(village: Village, lost: Step) -> Bool {
+  last_visit = village.year - 100
+  loss = lost.history.last() else return false
+  was_seen = village.chronicle[lost.origin.entry()].year < last_visit
+  loss.year == village.year or (was_seen and loss.year > last_visit)
 }
 
 // A ceremony is named for its grandest step, and a step with a story breaks a tie.
@@ -67,7 +77,7 @@ fn introduction(village: Village, custom: Custom) -> Text {
 fn performance(village: Village, step: Step) -> Text {
   words = lore.of_action(step.act.action)
   sentence = match step.act.scale {
-    :lost => "(There is a gap here. Nobody is left to {words.deed}.)"
+    :lost => "(They no longer {words.deed}.)"
     :gesture => "They {words.gesture}."
     :skimped => "Hurriedly, with nobody watching, they {words.deed}."
     :plain => "They {words.deed}."

@@ -36,7 +36,7 @@ test "a ceremony shows each step as it's now done, and what goes wrong" {
     "THE WEDDING OF THE HERRING You taught it 100 years ago, as salting fish."
   )
   expect text.contains("2. Hurriedly, with nobody watching, they gut the catch with iron knives.")
-  expect text.contains("3. (There is a gap here. Nobody is left to rinse")
+  expect text.contains("3. (They no longer rinse")
   expect text.contains("4. They bury the whole catch in a hill of chalk")
   expect text.contains("5. They turn around once beside the racks")
   expect text.contains("It does not work. The stored fish go black")

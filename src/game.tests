@@ -79,7 +79,7 @@ test "every step that's shown can be traced to the lesson or to an incident" (se
   for place, index in festivals.program(game.village, custom) {
     traced = game.say("trace {place + 1}")
     if game.village.incident_behind(custom.steps[index]) is some((incident, year)) {
-      line = "{year} At the time of salting fish: {lore.story(incident, seed, year)}"
+      line = "{year} {lore.story(incident, seed, year)}"
       expect traced.contains(line) and whole.contains(line)
     } else {
       first_word = ["ring", "gut", "rinse", "rub", "turn", "hop"][index]

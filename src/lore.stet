@@ -54,7 +54,7 @@ pub fn of_craft(craft: Craft) -> CraftLore {
       threat: "the barley will grow downward",
     }
     :beacon => CraftLore {
-      title: "keeping the beacon",
+      title: "tending the beacon",
       trouble: "Boats that are caught out after dark come home by luck, or in pieces.",
       blessing: "The boats come home on the blackest nights, and there are few widows.",
       threat: "the drowned will come home instead",
@@ -653,7 +653,7 @@ pub fn of_incident(incident: Incident) -> IncidentLore {
       legend: "A holy man told us to. He was ever so sure.",
     }
     :raiders => IncidentLore {
-      story: "% saw raiders offshore. The village sat all night behind its shutters, and was missed.",
+      story: "% saw raiders offshore. The village sat all night behind its shutters, and they sailed past.",
       legend: "It keeps off the raiders. You will notice that there are none.",
     }
     :wedding => IncidentLore {
