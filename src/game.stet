@@ -39,6 +39,9 @@ pub fn Game.answer(edit self, line: [u8]) -> Page {
 }
 
 fn Game.obey(edit self, command: Command, edit page: Page) {
+  // Watching and asking change nothing in the village, not even its dice. Nor does a refusal.
+  claim if only_looks(command) or fails { identical(@village, old @village) }
+
   if command == :help { return scenes.help(edit page) }
   if command == :quit {
     @is_over = true
@@ -50,6 +53,17 @@ fn Game.obey(edit self, command: Command, edit page: Page) {
   } else {
     @obey_on_shore(command, edit page)
   }
+}
+
+spec fn only_looks(command: Command) -> Bool {
+  command is :help
+    | :look
+    | :watch(_)
+    | :ask_about_custom
+    | :ask(_)
+    | :trace(_)
+    | :chronicle(_)
+    | :list_materials(_)
 }
 
 fn Game.obey_on_shore(edit self, command: Command, edit page: Page) {
@@ -67,6 +81,8 @@ fn Game.obey_on_shore(edit self, command: Command, edit page: Page) {
       @draft = draft
     }
     :watch(craft) => {
+      // If this is refused, the next step number mustn't land on the ceremony before.
+      @watching = none
       index = @village.find(craft) else fail Refusal.not_taught
       festivals.watch(edit page, @village, @village.customs[index])
       scenes.options_at_ceremony(edit page, @village, @village.customs[index])

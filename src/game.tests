@@ -1,3 +1,4 @@
+import unicode
 import ./lore
 
 // Types the lines, and returns the last reply as one line.
@@ -108,4 +109,97 @@ test "teaching a craft afresh replaces its custom, and counts as the one chance"
   expect game.say("done").contains("It works.")
   expect game.village.customs.map(custom => (custom.taught_in, custom.steps.size)) == [(200, 5)]
   expect game.say("watch fish; drop 1") == refusals.message(:taught_today)
+}
+
+test "a step's number doesn't land on an earlier ceremony when a watch is refused" {
+  var game = Game(0)
+  expect game.say("teach channel; done; sleep; watch channel; watch fish; warn 1")
+    == refusals.message(:not_watching)
+}
+
+type Number = Int where 0 <= it <= 9
+
+// Each move is a few lines, so that generated games get past the first menu.
+type Move =
+  | lesson(Craft, revisions: List<(Deed, Number)>)
+  | tend(Craft, Deed, Number)
+  | sleep
+  | noise(Text)
+
+table Deed  | line: Str {
+  explain   | "explain #"
+  sing      | "sing # héy hö, 100% of the way"
+  warn      | "warn #"
+  repair    | "repair #"
+  drop      | "drop #"
+  use_pearl | "use # pearl"
+  add       | "add # hops"
+}
+
+fn Deed.typed(self, number: Number) -> Text { @line.replace("#", "{number}") }
+
+fn Move.typed(self) -> List<Text> {
+  match self {
+    :lesson(craft, revisions) => {
+      var lines: List<Text> = ["teach {craft.name}"]
+      for (deed, number) in revisions { lines.push(deed.typed(number)) }
+      lines + ["done", "cancel", "sleep"]
+    }
+    :tend(craft, deed, number) => ["watch {craft.name}", deed.typed(number)]
+    :sleep => ["sleep"]
+    :noise(text) => [text]
+  }
+}
+
+// Looks at everything that there is to see, and returns the lines.
+fn Game.look_around(edit self) -> List<Text> {
+  var lines = @answer("look").lines + @answer("chronicle").lines
+  for craft in @village.customs.map(custom => custom.craft) {
+    lines += @answer("watch {craft.name}").lines + @answer("ask").lines
+    for number in 1..=10 {
+      lines += @answer("ask {number}").lines + @answer("trace {number}").lines
+    }
+  }
+
+  lines
+}
+
+test "a curious player meets the same history as one who never looks" (
+  seed: Int,
+  moves: List<Move>,
+) {
+  set_time_limit(120s)
+  var incurious = Game(seed), curious = Game(seed)
+  for move in moves {
+    for line in move.typed() {
+      _ = incurious.answer(line)
+      _ = curious.answer(line)
+    }
+
+    // All that they see fits a terminal, and has its blanks filled in.
+    for line in curious.look_around() {
+      expect unicode.display_width(line) <= 78 and not line.replace("100%", "").contains("%")
+    }
+
+    // They end up back at the same ceremony, since that's what a step's number refers to.
+    curious.watching = incurious.watching
+  }
+
+  expect curious.say("cancel; sleep; chronicle all")
+    == incurious.say("cancel; sleep; chronicle all")
+  expect curious.village.customs == incurious.village.customs
+}
+
+test "a player who returns after centuries still sees each plainly useful step" (seed: Int) {
+  (craft, deed) = each(
+    ("fish", "gut"),
+    ("channel", "dig"),
+    ("well", "scrub"),
+    ("grain", "toss"),
+    ("wounds", "press"),
+  )
+  var game = Game(seed)
+  _ = game.say("teach {craft}; done" + "; sleep".repeat(8))
+  watched = game.say("watch {craft}")
+  expect watched.contains(deed) and not watched.contains("no longer {deed}")
 }

@@ -1,3 +1,4 @@
+import ./acts { Act }
 import ./steps { Reason }
 
 fn taught(craft: Craft, seed: Int) -> Village {
@@ -102,8 +103,6 @@ test "a repair works at once and leaves the belief, and an explanation does the 
     explained.tend(0, 3, remedy)
     expect explained.customs[0].steps[3].act == before.act
     expect explained.customs[0].steps[3].is_understood()
-  } else {
-    expect explained.tend(0, 3, remedy) fails :not_performed
   }
 }
 
@@ -116,6 +115,7 @@ test "there is one chance for each ceremony on each visit" {
 
   village.pass_century()
   expect village.tend(0, 0, :drop) fails :not_performed
+  expect village.tend(0, 0, :tell(Reason { manner: :song, words: "ding" })) fails :not_performed
   village.tend(0, 0, :repair)
   village.tend(1, 0, :drop)
 }
@@ -193,4 +193,14 @@ test "careful teaching pays, and so does tending, but neither is a sure thing" {
   careful = share_of_good_years(careful_lesson(craft), false)
   tended = share_of_good_years(careful_lesson(craft), true)
   expect careless + 10 <= careful and careful + 10 <= tended and tended <= 95
+}
+
+test "a ceremony has room for one song, however it's told" {
+  var village = with_chalked_fish(1), custom = copy village.customs[0]
+  song = Reason { manner: :song, words: "hey ho" }
+  custom.steps[0].belief = :told(song)
+  expect custom.refusal_of(:tell(song), 1, 100) == :second_song
+  expect custom.refusal_of(:tell(song), 0, 100) is none
+  custom.steps[1].act = Act { action: :gut, material: :flint }
+  expect custom.refusal_of(:repair, 1, 100) == :nothing_to_repair
 }

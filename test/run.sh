@@ -23,3 +23,15 @@ until grep -q 'A LESSON IN SALTING FISH' live; do
 done
 exec 3>&-
 wait $!
+
+# Ten thousand centuries with every custom, and a million-byte reason that isn't all UTF-8.
+{
+  printf 'teach fish\nsing 2 \377'
+  yes 'herring' | head -n 125000 | tr '\n' ' '
+  printf '\ndone\nsleep\n'
+  for craft in channel well grain beacon wounds; do printf 'teach %s\ndone\nsleep\n' "$craft"; done
+  yes sleep | head -n 9994
+  printf 'watch fish\nask 1\ntrace 1\nchronicle all\n'
+} > moves
+"$PROGRAM" --seed 1 < moves > long
+grep -q 'households in the year 1,000,000' long
