@@ -74,6 +74,10 @@ pub fn Village.teach(edit self, lesson: Lesson) {
   // There's one lesson a visit.
   claim if (old self).has_taught_today() { fails }
   claim if succeeds { @has_taught_today() }
+  claim if not lesson.steps.is_empty()
+      and every custom in old @customs { custom.taught_in < @year and custom.tended_in < @year } {
+    succeeds
+  }
 
   // It's no way to get a second chance, with this custom or with any other.
   claim @year == old @year and @customs.size >= (old @customs).size
@@ -95,7 +99,7 @@ pub fn Village.teach(edit self, lesson: Lesson) {
 pub fn Village.tend(edit self, index: Size, step_index: Size, remedy: Remedy) {
   require index < @customs.size and step_index < @customs[index].steps.size
   spec before = old @customs[index]
-  claim if before.tended_in == @year { fails }
+  claim if before.tended_in == @year or before.taught_in == @year { fails }
   claim if succeeds { @customs[index].tended_in == @year }
   claim if fails { identical(self, old self) }
 
@@ -107,7 +111,8 @@ pub fn Village.tend(edit self, index: Size, step_index: Size, remedy: Remedy) {
     succeeds and is_really_done(@customs[index].steps[step_index].act)
   }
 
-  // It costs nothing at any other ceremony.
+  // It costs nothing at any other ceremony, and neither spends nor gives back the day's lesson.
+  claim @has_taught_today() == (old self).has_taught_today()
   claim @year == old @year and @customs.size == (old @customs).size
   claim every other, custom in @customs { other == index or custom == (old @customs)[other] }
 
