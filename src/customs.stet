@@ -14,6 +14,7 @@ pub data Custom {
   tended_in: Int,  // The last year in which the player taught, explained or repaired it.
   steps: List<Step>,
   good_years: Int = 0,
+  namesake: Action? = none,  // The step that people call the ceremony after.
 }
 
 // `entry` is the lesson's place in the chronicle.
@@ -102,6 +103,16 @@ pub fn Custom.adopt(edit self, incident: Incident, entry: Size) {
     @steps[index] = step
   } else {
     @steps.push(step)
+  }
+}
+
+// A ceremony is named for its grandest step, and a step with a myth breaks a tie.
+pub fn Custom.rename(edit self) {
+  grandest = @steps.max_by(step => (Int(step.act.scale), step.belief == :myth))
+  @namesake = if grandest is some(step) and step.act.is_performed() {
+    step.act.action
+  } else {
+    none
   }
 }
 

@@ -48,17 +48,12 @@ fn is_missed(village: Village, lost: Step) -> Bool {
   loss.year == village.year or (was_seen and loss.year > last_visit)
 }
 
-// A ceremony is named for its grandest step, and a step with a story breaks a tie.
 pub fn title(village: Village, custom: Custom) -> Text {
   plain_title = lore.of_craft(custom.craft).title
   if custom.taught_in == village.year { return plain_title }
 
-  grandest = custom.steps.max_by(step => (Int(step.act.scale), step.belief == :myth))
-  if grandest is some(step) and step.act.is_performed() {
-    lore.of_action(step.act.action).feast
-  } else {
-    "the lost art of {plain_title}"
-  }
+  namesake = custom.namesake else return "the lost art of {plain_title}"
+  lore.of_action(namesake).feast
 }
 
 fn introduction(village: Village, custom: Custom) -> Text {

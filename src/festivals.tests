@@ -30,6 +30,7 @@ test "a ceremony shows each step as it's now done, and what goes wrong" {
   custom.steps[3].act.scale = :lavish
   custom.steps[3].act.material = :chalk
   custom.steps[4].act.scale = :gesture
+  custom.rename()
 
   text = watched(village, custom)
   expect text.starts_with(
@@ -47,6 +48,7 @@ test "a ceremony with nothing left is a lost art" {
   var village = village_with_fish(), custom = copy village.customs[0]
   village.pass_century()
   for edit step in custom.steps { step.act.scale = :lost }
+  custom.rename()
   expect title(village, custom) == "the lost art of salting fish"
 }
 

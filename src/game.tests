@@ -203,3 +203,12 @@ test "a player who returns after centuries still sees each plainly useful step" 
   watched = game.say("watch {craft}")
   expect watched.contains(deed) and not watched.contains("no longer {deed}")
 }
+
+test "a repair doesn't change what the ceremony is called that day" {
+  var game = Game(2)
+  watched = game.say("teach fish; sing 3 out with the red; warn 5; done; sleep; watch fish")
+  expect watched.starts_with("THE WEDDING OF THE HERRING")
+    and watched.contains("hill of powdered pearl")
+  expect game.say("repair 4").contains("It works.")
+  expect game.say("watch fish").starts_with("THE WEDDING OF THE HERRING")
+}

@@ -160,6 +160,7 @@ fn Village.age_custom(edit self, index: Size, year: Int) {
   @customs[index].age(year, @supplies, recent.last(), edit @rng)
   if happens(incident_chance, edit @rng) { @have_incident(index, year, recent) }
   if happens(reform_chance, edit @rng) { @reform(index, year) }
+  @customs[index].rename()
 
   if @customs[index].works() { @customs[index].good_years += 10 }
   @record_verdict(index, year, worked)
