@@ -17,3 +17,21 @@
 4. On each visit I get one lesson, and one chance to explain or repair each ceremony. An order that's
    refused uses up neither.
 5. Watching and asking never change history: the same seed and the same deeds give the same centuries.
+
+## Other rules that a player would notice
+- A visit needn't have a lesson. A craft can be taught afresh, which replaces its ceremony and spends
+  the one chance with it. A ceremony can't be explained or repaired on the day it's taught.
+- A step left out of a lesson can't be repaired into being. The craft has to be taught afresh.
+- A custom has at most one song and one warning at a time.
+- A step is impressive if it's showy in itself, uses a precious material or is backed by a warning.
+  Any other is dull. Dull steps wither faster beside grand ones, and slower if they have a story.
+- A hurried step still does its job, and a gesture doesn't. Growing never stops a step from working.
+- Only precious materials run out, sooner if a lavish step uses them. People who understand the step,
+  or can see its benefit, choose a substitute that works, and others one that looks the same. They
+  don't go back when the old material returns.
+- A benefit is plain only while there is one, so a step that's taught with a useless material can wither.
+- People who understand that a step does harm may give it up.
+- Reformers may ban a lavish step in an overgrown ceremony, unless it's understood or plainly useful.
+- A ceremony takes up no new incident while it has four steps from earlier ones.
+- The village grows toward 12 households, plus 20 for each custom that works.
+- The end of the input is the same as `quit`. A lesson that wasn't finished with `done` is not taught.
