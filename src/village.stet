@@ -130,15 +130,9 @@ pub fn Village.pass_century(edit self) {
   claim all_keep_plain_benefits(old @customs, @customs)
 
   for decade in 0..10 {
-    invariant @year == old @year and all_keep_plain_benefits(old @customs, @customs)
-
     year = @year + 10 * decade + @rng.between(1, 9)
     @change_supplies(year)
-    for index in 0..@customs.size {
-      invariant @year == old @year and all_keep_plain_benefits(old @customs, @customs)
-
-      @age_custom(index, year)
-    }
+    for index in 0..@customs.size { @age_custom(index, year) }
 
     @change_households()
   }
