@@ -134,3 +134,27 @@ pub table Incident | action: Action | craft: Craft? | opens: Bool {
   lost_shoe        | :remove_shoe   | none          | true
   impostor         | :duck_stranger | none          | false
 }
+
+// A lesson offers nothing harmful and nothing from another craft, and has a step for each need.
+pub proof fn lessons_fit_their_crafts(action: Action, need: Need) {
+  claim if action.craft is some(craft) {
+    action.effect is not :spoils(_) and if action.effect == :meets(need) { need.craft == craft }
+  }
+
+  claim Action.all.any(offered => offered.craft == need.craft and offered.effect == :meets(need))
+}
+
+// An incident that helps or harms can only happen at the ceremony whose need it bears on. Anywhere
+// else its step would be told of as mattering, and make no difference.
+pub proof fn incidents_fit_their_crafts(incident: Incident) {
+  claim if incident.action.effect is :meets(need) | :spoils(need) { incident.craft == need.craft }
+
+  // Its step starts out with no material, so one that needed any would never take effect.
+  claim incident.action.virtue is none
+}
+
+// No step can be mistaken for one that the player taught, or that another incident left.
+pub proof fn incidents_have_their_own_actions(incident: Incident, other: Incident) {
+  claim incident.action.craft is none and incident.action != :invented
+  claim if incident.action == other.action { incident == other }
+}
