@@ -58,7 +58,7 @@ pub proof fn beliefs_do_not_matter(a: Custom, b: Custom) {
 }
 
 pub fn Custom.age(edit self, year: Int, supplies: Supplies, gossip: Incident?, edit rng: Rng) {
-  claim @craft == old @craft and @steps.size == (old @steps).size
+  claim self == Custom { ..old self, steps: @steps } and @steps.size == (old @steps).size
   claim every index, step in @steps { is_later_form((old @steps)[index], step) }
 
   times = Times { year, supplies, crowding: @crowding(), gossip }

@@ -32,10 +32,21 @@ pub type Village {
   pub readonly supplies: Supplies = Supplies(),
   rng: Rng,
 }
-  // Every step descends from a taught step or a recorded event.
+  // Every step descends from its own custom's lesson, or from a recorded event at that ceremony.
   claim every custom in @customs {
-    every step in custom.steps { descends_from(step, @chronicle) }
+    every step in custom.steps {
+      descends_from(step, custom.craft, custom.taught_in, @chronicle)
+    }
   }
+
+  // Nothing is taught or tended ahead of time, and a craft has just one custom.
+  claim every custom in @customs { custom.taught_in <= custom.tended_in <= @year }
+  claim every index, custom in @customs {
+    every other in 0..index { @customs[other].craft != custom.craft }
+  }
+
+  // What's in the chronicle is never changed or struck out.
+  claim every method { (old @chronicle).is_prefix_of(@chronicle) }
 
 pub fn Village.new(seed: Int) -> Village { Village { seed, rng: random.new(seed) } }
 
@@ -86,6 +97,11 @@ pub fn Village.teach(edit self, lesson: Lesson) {
   }
 
   claim if fails { identical(self, old self) }
+
+  // The chronicle gets the lesson just as it was given.
+  claim if succeeds {
+    @chronicle == old @chronicle + [Entry { year: @year, event: :taught(lesson) }]
+  }
 
   if @refusal_to_teach(lesson.craft) is some(refusal) { fail refusal }
   if lesson.steps.is_empty() { fail Refusal.empty_lesson }
@@ -147,6 +163,7 @@ spec fn all_keep_plain_benefits(earlier: [Custom], later: [Custom]) -> Bool {
 
 fn Village.age_custom(edit self, index: Size, year: Int) {
   require index < @customs.size
+  proved require year > @year
   claim @year == old @year and all_keep_plain_benefits(old @customs, @customs)
 
   worked = @customs[index].works()
@@ -175,6 +192,7 @@ fn Village.incidents_since(self, year: Int) -> List<Incident> {
 
 fn Village.have_incident(edit self, index: Size, year: Int, recent: [Incident]) {
   require index < @customs.size
+  proved require year > @year
   claim @year == old @year and all_keep_plain_benefits(old @customs, @customs)
 
   observances =
