@@ -127,8 +127,9 @@ pub fn Step.apply(edit self, remedy: Remedy, year: Int, supplies: Supplies) {
   claim @origin == old @origin and @act.action == (old @act).action
 
   // Words alone change nothing that's done, and a repair always makes the step count.
-  claim if remedy is :tell(_) { @act == old @act }
-  claim if remedy == :repair { is_really_done(@act) }
+  claim if remedy is :tell(reason) { @act == old @act and @belief == :told(reason) }
+  claim if remedy == :repair { is_really_done(@act) and @belief == old @belief }
+  claim if remedy == :drop { @act.scale == :lost }
 
   match remedy {
     :tell(reason) => @belief = :told(reason)

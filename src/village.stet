@@ -48,6 +48,9 @@ pub type Village {
   // What's in the chronicle is never changed or struck out.
   claim every method { (old @chronicle).is_prefix_of(@chronicle) }
 
+  // Only the player can put an end to a step whose benefit is plain.
+  claim every method except [teach, tend] { all_keep_plain_benefits(old @customs, @customs) }
+
 pub fn Village.new(seed: Int) -> Village { Village { seed, rng: random.new(seed) } }
 
 pub fn Village.find(self, craft: Craft) -> Size? {
@@ -85,18 +88,20 @@ pub fn Village.teach(edit self, lesson: Lesson) {
   // There's one lesson a visit.
   claim if (old self).has_taught_today() { fails }
   claim if succeeds { @has_taught_today() }
-  claim if not lesson.steps.is_empty()
-      and every custom in old @customs { custom.taught_in < @year and custom.tended_in < @year } {
-    succeeds
-  }
+  claim fails
+    == (lesson.steps.is_empty() or any custom in old @customs {
+      custom.taught_in == @year or (custom.craft == lesson.craft and custom.tended_in == @year)
+    })
 
   // It's no way to get a second chance, with this custom or with any other.
   claim @year == old @year and @customs.size >= (old @customs).size
   claim every index, custom in old @customs {
-    if custom.tended_in == @year { @customs[index] == custom }
+    if custom.tended_in == @year or custom.craft != lesson.craft { @customs[index] == custom }
   }
 
   claim if fails { identical(self, old self) }
+
+  claim identical(self, Village { ..old self, customs: @customs, chronicle: @chronicle })
 
   // The chronicle gets the lesson just as it was given.
   claim if succeeds {
@@ -127,6 +132,37 @@ pub fn Village.tend(edit self, index: Size, step_index: Size, remedy: Remedy) {
     succeeds and is_really_done(@customs[index].steps[step_index].act)
   }
 
+  // A step that's still performed can always be explained, or stopped.
+  claim if before.tended_in < @year
+      and before.steps[step_index].act.scale != :lost
+      and (remedy == :drop or (remedy is :tell(reason) and reason.manner == :explanation)) {
+    succeeds
+  }
+
+  // An explanation, a song or a warning is taken to heart, and changes nothing that's done today.
+  claim if succeeds and remedy is :tell(reason) {
+    @customs[index].steps[step_index].belief == :told(reason)
+      and @customs[index].steps[step_index].act == before.steps[step_index].act
+  }
+
+  // A repair changes what's done and not what's believed, and a step that's dropped is gone.
+  claim if succeeds and remedy == :repair {
+    is_really_done(@customs[index].steps[step_index].act)
+      and @customs[index].steps[step_index].belief == before.steps[step_index].belief
+  }
+
+  claim if succeeds and remedy == :drop { @customs[index].steps[step_index].act.scale == :lost }
+
+  // The rest of the ceremony stays as it was, and so do the supplies, the households and the dice.
+  claim @customs[index].steps.size == before.steps.size
+  claim every other, step in before.steps {
+    other == step_index or @customs[index].steps[other] == step
+  }
+
+  claim @customs[index]
+    == Custom { ..before, steps: @customs[index].steps, tended_in: @customs[index].tended_in }
+  claim identical(self, Village { ..old self, customs: @customs, chronicle: @chronicle })
+
   // It costs nothing at any other ceremony, and neither spends nor gives back the day's lesson.
   claim @has_taught_today() == (old self).has_taught_today()
   claim @year == old @year and @customs.size == (old @customs).size
@@ -144,6 +180,9 @@ pub fn Village.tend(edit self, index: Size, step_index: Size, remedy: Remedy) {
 pub fn Village.pass_century(edit self) {
   claim @year == old @year + 100
   claim all_keep_plain_benefits(old @customs, @customs)
+
+  // The next visit has its lesson, and its chance with every ceremony.
+  claim every custom in @customs { custom.taught_in < @year and custom.tended_in < @year }
 
   for decade in 0..10 {
     year = @year + 10 * decade + @rng.between(1, 9)
