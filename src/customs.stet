@@ -39,11 +39,15 @@ pub fn Custom.new(lesson: Lesson, year: Int, entry: Size) -> Custom {
 pub fn Custom.acts(self) -> List<Act> { @steps.map(step => step.act) }
 
 pub fn Custom.works(self) -> Bool {
-  claim result == every need in Need.all {
-    if need.craft == @craft { is_seen_to(need, @steps.map(step => step.act)) }
-  }
+  claim result == does_its_job(self)
 
   acts.works(@craft, @acts())
+}
+
+pub spec fn does_its_job(custom: Custom) -> Bool {
+  every need in Need.all {
+    if need.craft == custom.craft { is_seen_to(need, custom.steps.map(step => step.act)) }
+  }
 }
 
 pub fn Custom.unmet_needs(self) -> List<Need> {

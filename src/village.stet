@@ -3,7 +3,7 @@ import random { Rng }
 import ./acts { is_really_done }
 import ./chronicle { Entry, Event, descends_from }
 import ./crafts { Craft, Incident }
-import ./customs { Custom, keeps_plain_benefits }
+import ./customs { Custom, does_its_job, keeps_plain_benefits }
 import ./lessons { Lesson, TaughtStep }
 import ./materials { Material, Supplies }
 import ./refusals { Refusal }
@@ -184,10 +184,31 @@ pub fn Village.pass_century(edit self) {
   // The next visit has its lesson, and its chance with every ceremony.
   claim every custom in @customs { custom.taught_in < @year and custom.tended_in < @year }
 
+  // A village doesn't prosper in a century when no custom did any good.
+  claim if has_no_new_good_years(old @customs, @customs) { @households <= max(old @households, 12) }
+
   for decade in 0..10 {
+    invariant @customs.size == (old @customs).size
+    invariant every index, custom in old @customs {
+      custom.good_years <= @customs[index].good_years
+    }
+
+    invariant if has_no_new_good_years(old @customs, @customs) {
+      @households <= max(old @households, 12)
+    }
+
     year = @year + 10 * decade + @rng.between(1, 9)
     @change_supplies(year)
-    for index in 0..@customs.size { @age_custom(index, year) }
+    spec earlier = @customs
+    for index in 0..@customs.size {
+      invariant @customs.size == earlier.size
+      invariant every other, custom in @customs {
+        custom.good_years
+          == earlier[other].good_years + if other < index and does_its_job(custom) { 10 } else { 0 }
+      }
+
+      @age_custom(index, year)
+    }
 
     @change_households()
   }
@@ -200,10 +221,21 @@ spec fn all_keep_plain_benefits(earlier: [Custom], later: [Custom]) -> Bool {
     and every index, custom in earlier { keeps_plain_benefits(custom, later[index]) }
 }
 
+spec fn has_no_new_good_years(earlier: [Custom], later: [Custom]) -> Bool {
+  later.size == earlier.size
+    and every index, custom in earlier { later[index].good_years == custom.good_years }
+}
+
 fn Village.age_custom(edit self, index: Size, year: Int) {
   require index < @customs.size
   proved require year > @year
   claim @year == old @year and all_keep_plain_benefits(old @customs, @customs)
+  claim @households == old @households
+  claim every other, custom in @customs { other == index or custom == (old @customs)[other] }
+
+  // The decade counts as a good one just if the custom works at the end of it.
+  claim @customs[index].good_years
+    == (old @customs)[index].good_years + if does_its_job(@customs[index]) { 10 } else { 0 }
 
   worked = @customs[index].works()
   recent = @incidents_since(year - years_between_repeats)
@@ -299,6 +331,11 @@ fn cause_of_shortage(customs: [Custom], material: Material, edit rng: Rng) -> Ev
 
 // The village moves a quarter of the way to the size that its working customs can support.
 fn Village.change_households(edit self) {
+  spec supported = 12 + 20 * (old @customs).count(custom => does_its_job(custom))
+  claim if old @households < supported { old @households < @households <= supported }
+  claim if old @households > supported { supported <= @households < old @households }
+  claim if old @households == supported { @households == supported }
+
   gap = bare_households
     + households_per_custom * @customs.count(custom => custom.works())
     - @households

@@ -24,6 +24,33 @@ test "an untaught village stays small, and a working custom makes it grow" {
   if village.customs[0].good_years == 100 { expect 30 <= village.households <= 32 }
 }
 
+test "a custom that can't work feeds nobody" (seed: Int) {
+  var village = Village(seed), lesson = Lesson(:fish, village.supplies)
+  _ = lesson.steps.remove(1)  // No incident ever leads anyone to gut a fish.
+  village.teach(lesson)
+  for _ in 0..3 {
+    village.pass_century()
+    expect village.households == 12 and village.customs[0].good_years == 0
+  }
+}
+
+test "the village settles at 12 households, and 20 for each custom that works" {
+  var village = taught(:fish, 1)
+  village.change_households()
+  expect village.households == 17
+  for _ in 0..20 { village.change_households() }
+  expect village.households == 32
+
+  village.year += 100
+  village.teach(Lesson(:well, village.supplies))
+  for _ in 0..20 { village.change_households() }
+  expect village.households == 52
+
+  village.tend(0, 1, :drop)
+  for _ in 0..20 { village.change_households() }
+  expect village.households == 32
+}
+
 test "left alone for a century, some customs still work and some don't" {
   craft = each(Craft.all)
   var working = 0
