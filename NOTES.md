@@ -29,6 +29,8 @@
 - Only precious materials run out, sooner if a lavish step uses them. People who understand the step,
   or can see its benefit, choose a substitute that works, and others one that looks the same. They
   don't go back when the old material returns.
+- A repair, or a step's being put right, keeps its material if that works and can be had. Otherwise it
+  takes the best that can, and the step's trace names it.
 - A benefit is plain only while there is one, so a step that's taught with a useless material can wither.
 - People who understand that a step does harm may give it up.
 - Reformers may ban a lavish step in an overgrown ceremony, unless it's understood or plainly useful.

@@ -108,6 +108,7 @@ fn told_change(change: Change) -> Text {
       "For want of {missing.label} they took {substitute.label}, knowing what was needed."
     }
     :put_right => "Someone who understood it put it right."
+    :took_up(material) => "From then on they used {material.label}."
     :banned => "Reformers banned it as a vanity."
     :given_up => "Knowing the harm in it, they gave it up."
     :remedied(:tell(reason)) => "The Islander told them: \"{capitalized(reason.words)}.\""

@@ -117,6 +117,15 @@ test "a step's number doesn't land on an earlier ceremony when a watch is refuse
     == refusals.message(:not_watching)
 }
 
+test "a trace says which material a repair brought in" {
+  var game = Game(2)
+  _ = game.say("teach fish; sing 3 out with the red; warn 5; done; sleep; watch fish; repair 4")
+  expect game.say("watch fish").contains("4. They rub the fish with kelp ash.")
+  expect game.say("trace 4").ends_with(
+    "100 The Islander showed them how it should be done. 100 From then on they used kelp ash."
+  )
+}
+
 type Number = Int where 0 <= it <= 9
 
 // Each move is a few lines, so that generated games get past the first menu.

@@ -48,7 +48,8 @@ pub type Change =
   | withered(Scale)
   | replaced(missing: Material, substitute: Material)
   | put_right
-  | given_up  // by people who understood the harm in it
+  | took_up(Material)  // as part of being put right or repaired
+  | given_up           // by people who understood the harm in it
   | banned
   | remedied(Remedy)
 
@@ -101,8 +102,8 @@ pub fn Step.age(edit self, times: Times, edit rng: Rng) {
     }
   } else if @is_understood() and @has_decayed() {
     if happens(mending_chance, edit rng) {
-      @restore(times.supplies)
       @record(times.year, :put_right)
+      @restore(times.year, times.supplies)
     }
   } else if @is_impressive() {
     if happens(growth_chance, edit rng) { @grow(times.year) }
@@ -131,13 +132,12 @@ pub fn Step.apply(edit self, remedy: Remedy, year: Int, supplies: Supplies) {
   claim if remedy == :repair { is_really_done(@act) and @belief == old @belief }
   claim if remedy == :drop { @act.scale == :lost }
 
+  @record(year, :remedied(remedy))
   match remedy {
     :tell(reason) => @belief = :told(reason)
-    :repair => @restore(supplies)
+    :repair => @restore(year, supplies)
     :drop => @abandon()
   }
-
-  @record(year, :remedied(remedy))
 }
 
 // Reformers go for what's lavish, unless people know or can see the good of it.
@@ -159,11 +159,15 @@ fn Step.abandon(edit self) {
 }
 
 // Has the step done at its plain size, and with something that works.
-fn Step.restore(edit self, supplies: Supplies) {
+fn Step.restore(edit self, year: Int, supplies: Supplies) {
   @act.scale = :plain
   virtue = @act.action.virtue else return
   is_fine = @act.has_fit_material() and @act.material is some(material) and supplies.has(material)
-  if not is_fine { @act.material = supplies.best_for(virtue) }
+  if is_fine { return }
+
+  chosen = supplies.best_for(virtue)
+  @act.material = chosen
+  @record(year, :took_up(chosen))
 }
 
 pub fn Step.record(edit self, year: Int, take change: Change) {
