@@ -1,8 +1,10 @@
 // The village's record of what really happened.
+import ./acts { Act }
 import ./crafts { Craft, Incident }
+import ./histories { Form, is_accounted_for }
 import ./lessons { Lesson }
 import ./materials { Material }
-import ./steps { Step }
+import ./steps { Origin, Step }
 
 pub type Event =
   | taught(Lesson)
@@ -33,5 +35,27 @@ pub spec fn descends_from(step: Step, craft: Craft, taught_in: Int, chronicle: [
       and during == craft
       and (incident.craft is none or incident.craft == craft)
       and incident.action == step.act.action
+  }
+}
+
+// The step's origin and its history, which are what a trace reads out, add up to the step as it is.
+pub spec fn is_fully_traced(step: Step, chronicle: [Entry]) -> Bool {
+  first_form(step.origin, chronicle) is some(first) and is_accounted_for(step, first)
+}
+
+spec fn first_form(origin: Origin, chronicle: [Entry]) -> Form? {
+  match origin {
+    :lesson(entry, position) => {
+      :taught(lesson) = (try chronicle.get(entry)).event else return none
+      taught = try lesson.steps.get(position)
+      Form {
+        act: Act { action: taught.action, material: taught.material },
+        belief: :told(taught.reason),
+      }
+    }
+    :incident(entry) => {
+      :befell(incident, _) = (try chronicle.get(entry)).event else return none
+      Form { act: Act { action: incident.action, material: none }, belief: :memory }
+    }
   }
 }

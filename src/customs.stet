@@ -21,7 +21,12 @@ pub data Custom {
 pub fn Custom.new(lesson: Lesson, year: Int, entry: Size) -> Custom {
   claim result.craft == lesson.craft and result.steps.size == lesson.steps.size
   claim every position, step in result.steps {
-    step.origin == :lesson(entry, position) and step.act.action == lesson.steps[position].action
+    step.origin == :lesson(entry, position)
+      and step.act.action == lesson.steps[position].action
+      and step.act.material == lesson.steps[position].material
+      and step.act.scale == :plain
+      and step.belief == :told(lesson.steps[position].reason)
+      and step.history.is_empty()
   }
 
   var steps = List<Step>()

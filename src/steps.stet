@@ -2,6 +2,7 @@
 import random { Rng }
 import ./acts { Act, Scale, is_plainly_useful, is_really_done }
 import ./crafts { Incident }
+import ./histories { continues_history }
 import ./materials { Material, Supplies }
 
 // All chances are percentages, for one decade.
@@ -115,10 +116,11 @@ pub fn Step.age(edit self, times: Times, edit rng: Rng) {
   }
 }
 
-// The later step has the earlier one's descent, and any benefit that was plain to see.
+// The later step has the earlier one's descent and history, and any benefit that was plain to see.
 pub spec fn is_later_form(earlier: Step, later: Step) -> Bool {
   later.origin == earlier.origin
     and later.act.action == earlier.act.action
+    and continues_history(earlier, later)
     and if is_plainly_useful(earlier.act) { is_plainly_useful(later.act) }
 }
 
@@ -126,6 +128,7 @@ pub fn happens(percent: Int, edit rng: Rng) -> Bool { rng.below(100) < percent }
 
 pub fn Step.apply(edit self, remedy: Remedy, year: Int, supplies: Supplies) {
   claim @origin == old @origin and @act.action == (old @act).action
+  claim continues_history(old self, self)
 
   // Words alone change nothing that's done, and a repair always makes the step count.
   claim if remedy is :tell(reason) { @act == old @act and @belief == :told(reason) }
@@ -175,6 +178,8 @@ pub fn Step.record(edit self, year: Int, take change: Change) {
 }
 
 fn Step.drift_in_belief(edit self, year: Int, gossip: Incident?, edit rng: Rng) {
+  claim is_later_form(old self, self)
+
   match @belief {
     :told(reason) => if happens(reason.manner.forgetting_chance, edit rng) {
       @record(year, :forgot(reason))
@@ -198,6 +203,8 @@ fn Step.drift_in_belief(edit self, year: Int, gossip: Incident?, edit rng: Rng) 
 }
 
 fn Step.replace_scarce_material(edit self, times: Times, edit rng: Rng) {
+  claim is_later_form(old self, self)
+
   missing = @act.material else return
   if times.supplies.has(missing) { return }
 

@@ -1,7 +1,7 @@
 // The village through the centuries. Only this module can change its customs or its chronicle.
 import random { Rng }
 import ./acts { is_really_done }
-import ./chronicle { Entry, Event, descends_from }
+import ./chronicle { Entry, Event, descends_from, is_fully_traced }
 import ./crafts { Craft, Incident }
 import ./customs { Custom, does_its_job, keeps_plain_benefits }
 import ./lessons { Lesson, TaughtStep }
@@ -37,6 +37,11 @@ pub type Village {
     every step in custom.steps {
       descends_from(step, custom.craft, custom.taught_in, @chronicle)
     }
+  }
+
+  // Nothing happens to a step that its trace leaves out.
+  claim every custom in @customs {
+    every step in custom.steps { is_fully_traced(step, @chronicle) }
   }
 
   // Nothing is taught or tended ahead of time, and a craft has just one custom.
