@@ -18,6 +18,10 @@ pub type Game {
   draft: Lesson? = none,    // The lesson that's being prepared.
   watching: Craft? = none,  // The ceremony that step numbers refer to, outside a lesson.
 }
+  // No line takes anything back: the village is never swapped for another, or for an earlier one.
+  claim every method {
+    @village.seed == old @village.seed and (old @village).chronicle.is_prefix_of(@village.chronicle)
+  }
 
 pub fn Game.new(seed: Int) -> Game { Game { village: Village(seed) } }
 
@@ -28,6 +32,31 @@ pub fn Game.opening(self) -> Page {
 }
 
 pub fn Game.answer(edit self, line: [u8]) -> Page {
+  // Only a deed changes anything in the village, even its dice. Preparing a lesson isn't one.
+  claim if commands.parse(line) returns some(command) {
+    is_deed(command, old @draft is not none) or identical(@village, old @village)
+  }
+
+  // Looking leaves a lesson that's being prepared alone too, and cancelling throws it away.
+  claim if commands.parse(line) returns some(command) {
+    (if only_looks(command) { @draft == old @draft }) and if command == :cancel { @draft is none }
+  }
+
+  // A line that's blank, isn't understood or is refused changes neither.
+  claim Game.obey returned _ or (identical(@village, old @village) and @draft == old @draft)
+
+  // Time passes only in sleep, a century at a time.
+  claim if commands.parse(line) returns some(command) {
+    @village.year
+      == old @village.year + if command == :sleep and old @draft is none { 100 } else { 0 }
+  }
+
+  // What's taught is the lesson that was prepared, and what's tended is the ceremony last watched.
+  claim before Village.teach(_, lesson) { old @draft == lesson }
+  claim before Village.tend(village, index, _, _) {
+    index < village.customs.size and old @watching == village.customs[index].craft
+  }
+
   var page = Page()
   {
     if commands.parse(line) is some(command) { @obey(command, edit page) }
@@ -52,6 +81,14 @@ fn Game.obey(edit self, command: Command, edit page: Page) {
     @obey_in_lesson(draft, command, edit page)
   } else {
     @obey_on_shore(command, edit page)
+  }
+}
+
+spec fn is_deed(command: Command, is_in_lesson: Bool) -> Bool {
+  if is_in_lesson {
+    command == :done
+  } else {
+    command is :sleep | :give_reason(..) | :repair(_) | :drop(_)
   }
 }
 

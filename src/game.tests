@@ -42,6 +42,16 @@ test "a lesson is taught as the player revised it" {
   expect game.say("watch fish").contains("5. They hop twice.")
 }
 
+test "a lesson that's cancelled leaves no mark, and doesn't use up the day's lesson" (seed: Int) {
+  var hesitant = Game(seed), decided = Game(seed)
+  _ = hesitant.say("teach well; sing 1; use 3 jet; add hop; drop 2; cancel")
+  expect hesitant.village.chronicle.is_empty()
+
+  lines = "teach well; done; sleep; sleep; chronicle all"
+  expect hesitant.say(lines) == decided.say(lines)
+  expect hesitant.village.customs == decided.village.customs
+}
+
 test "a revision that's refused leaves the lesson alone" {
   var game = Game(1)
   before = game.say("teach fish; sing 2")
