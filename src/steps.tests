@@ -87,3 +87,36 @@ test "people give up a harmful step if they understand it, and otherwise make mo
   expect villages_where(seed => not aged(explained, 10, seed).act.is_performed()) > 400
   expect villages_where(seed => not aged(step_of(:return_to_sea), 10, seed).act.is_performed()) == 0
 }
+
+test "a warning makes a dull step impressive" {
+  warned = step_of(:rinse, belief: told(:warning))
+  expect warned.is_impressive() and not step_of(:rinse, belief: told(:song)).is_impressive()
+  expect villages_where(seed => aged(warned, 10, seed).act.scale is :grand | :lavish) > 250
+}
+
+test "a dull step withers more slowly if it has a story" {
+  with_myth = villages_where(seed => aged(step_of(:rinse, belief: :myth), 1, seed).has_decayed())
+  without = villages_where(seed => aged(step_of(:rinse), 1, seed).has_decayed())
+  expect 0 < with_myth and 3 * with_myth < 2 * without
+}
+
+test "a repair keeps a material that works and can be had, and otherwise takes the best" {
+  cases: List<(Material, List<Material>, Material)> = [
+    (:kelp_ash, [], :kelp_ash),
+    (:chalk, [], :salt),
+    (:chalk, [:salt], :kelp_ash),
+    (:salt, [:salt], :kelp_ash),
+  ]
+  (before, scarce, after) = each(cases)
+  var step = step_of(:salt, before), supplies = Supplies()
+  for material in scarce { supplies.run_out(material) }
+  step.act.scale = :lost
+  step.apply(:repair, 100, supplies)
+  expect step.act == Act { action: :salt, material: after }
+  expect step.history.any(dated => dated.change == :took_up(after)) == (before != after)
+}
+
+test "people don't go back when the old material returns" (seed: Int) {
+  step = aged(step_of(:gut, :iron, told(:song)), 1, seed, [:iron])
+  expect aged(step, 50, seed).act.material == :flint
+}

@@ -1,4 +1,4 @@
-import ./acts { Act }
+import ./acts { Act, Scale }
 import ./steps { Reason }
 
 fn taught(craft: Craft, seed: Int) -> Village {
@@ -230,4 +230,91 @@ test "a ceremony has room for one song, however it's told" {
   expect custom.refusal_of(:tell(song), 0, 100) is none
   custom.steps[1].act = Act { action: :gut, material: :flint }
   expect custom.refusal_of(:repair, 1, 100) == :nothing_to_repair
+}
+
+test "a ceremony has room for one warning" {
+  var lesson = Lesson(:fish, Supplies())
+  lesson.give_reason(3, :warning, "")
+  custom = Custom(lesson, 0, 0)
+  warning = Remedy.tell(Reason { manner: :warning, words: "the crabs will come" })
+  expect custom.refusal_of(warning, 1, 100) == :second_warning
+  expect custom.refusal_of(warning, 3, 100) is none
+}
+
+// In how many of 300 villages is the fish hurriedly rinsed after ten years beside such steps?
+fn hurried_beside(scale: Scale) -> Int {
+  var count = 0
+  for seed in 0..300 {
+    var custom = Custom(Lesson(:fish, Supplies()), 0, 0), rng = random.new(seed)
+    for edit step in custom.steps { step.act.scale = scale }
+    custom.steps[2].act.scale = :plain
+    custom.steps[2].belief = :habit
+    custom.age(5, Supplies(), none, edit rng)
+    if custom.steps[2].act.scale == :skimped { count += 1 }
+  }
+
+  count
+}
+
+test "a dull step withers faster beside its own ceremony's grand ones" {
+  expect hurried_beside(:plain) < hurried_beside(:grand) < hurried_beside(:lavish)
+}
+
+test "reformers leave a ceremony alone until it's overgrown" {
+  var village = taught(:fish, 1)
+  for index in [0, 2, 3] {
+    village.customs[0].steps[index].act.scale = :lavish
+    village.customs[0].steps[index].belief = :myth
+  }
+
+  village.reform(0, 5)
+  expect village.customs[0].steps.all(step => step.act.is_performed())
+
+  village.customs[0].steps[4].act.scale = :grand
+  village.reform(0, 5)
+  expect village.customs[0].steps.map(step => step.act.is_performed())
+    == [true, true, true, false, true]
+}
+
+test "a ceremony takes up four incidents, and another only when one is lost" {
+  var village = taught(:fish, each(0..10))
+  for year in 1..=6 { village.have_incident(0, year, []) }
+  expect village.customs[0].steps.size == 5 + 4
+
+  village.customs[0].steps[5].act.scale = :lost
+  for year in 7..=9 { village.have_incident(0, year, []) }
+  performed = village.customs[0].acts().filter(act => act.is_performed()).map(act => act.action)
+  expect performed.size == 5 + 4 and Set.of(performed).size == performed.size
+}
+
+// How many times the material runs out in a thousand tries, when fish are salted on this scale.
+fn shortages(material: Material, scale: Scale) -> Int {
+  var custom = Custom(Lesson(:fish, Supplies()), 0, 0), rng = random.new(1), count = 0
+  custom.steps[3].act.scale = scale
+  for _ in 0..1000 {
+    if cause_of_shortage([custom], material, edit rng) is not none { count += 1 }
+  }
+
+  count
+}
+
+test "only a material that's used runs out, and sooner if it's used lavishly" {
+  expect shortages(:honey, :lavish) == 0 and shortages(:salt, :lost) == 0
+  expect 0 < 2 * shortages(:salt, each(Scale.plain, :grand)) < shortages(:salt, :lavish)
+}
+
+test "in time some step is explained by the tale of an incident that really happened" {
+  var legends = 0
+  for seed in 0..30 {
+    var village = taught(:fish, seed)
+    for _ in 0..5 { village.pass_century() }
+    for step in village.customs[0].steps {
+      :legend(incident) = step.belief else continue
+      legends += 1
+      expect incident.action != step.act.action
+      expect village.chronicle.any(entry => entry.event == :befell(incident, :fish))
+    }
+  }
+
+  expect legends > 0
 }
