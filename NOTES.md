@@ -22,6 +22,9 @@
 - A visit needn't have a lesson. A craft can be taught afresh, which replaces its ceremony and spends
   the one chance with it. A ceremony can't be explained or repaired on the day it's taught.
 - A step left out of a lesson can't be repaired into being. The craft has to be taught afresh.
+- A lost step that I taught is always listed, and so can be repaired. One that began with an incident is
+  listed only on the visit when it's first missed, if it was there on the visit before, or on the day
+  I stop it. A step's number doesn't change during a visit.
 - A custom has at most one song and one warning at a time.
 - A step is impressive if it's showy in itself, uses a precious material or is backed by a warning.
   Any other is dull. Dull steps wither faster beside grand ones, and slower if they have a story.

@@ -1,5 +1,6 @@
 import ./lessons { Lesson }
 import ./steps { Reason }
+import ./acts
 
 fn village_with_fish() -> Village {
   var village = Village(1), lesson = Lesson(:fish, village.supplies)
@@ -78,4 +79,45 @@ test "a forgotten reason lives on as the chant at a grand step" {
   step.act.scale = :grand
   expect utterance(step, 100) == "The crowd chants: \"Rot begins, the belly!\""
   expect utterance(step, 200) == "The crowd chants: \"Rotabeg, theabel!\""
+}
+
+test "each scale has its own words" {
+  village = village_with_fish()
+  var step = copy village.customs[0].steps[0]
+  tellings: List<(acts.Scale, Text)> = [
+    (:lost, "(They no longer ring a bell as"),
+    (:gesture, "They click their tongues"),
+    (:skimped, "Hurriedly, with nobody watching, they ring a bell as"),
+    (:plain, "They ring a bell as"),
+    (:grand, "They ring a bell for each boat"),
+    (:lavish, "They ring ninety bells"),
+  ]
+  (scale, words) = each(tellings)
+  step.act.scale = scale
+  expect performance(village, step).starts_with(words)
+}
+
+test "an incident's step opens the ceremony or ends it, and is listed once more when it's lost" {
+  var missed = 0
+  for seed in 0..30 {
+    var village = Village(seed)
+    village.teach(Lesson(:fish, village.supplies))
+    for _ in 0..10 {
+      last_seen = copy village.customs[0].steps
+      village.pass_century()
+      custom = village.customs[0]
+      shown = program(village, custom)
+      for index, step in custom.steps {
+        (incident, _) = village.incident_behind(step) else continue
+        was_there = last_seen.any(seen => seen.origin == step.origin and seen.act.is_performed())
+        expect shown.has(index) == (step.act.is_performed() or was_there)
+
+        place = shown.find(index) else continue
+        expect (place < (shown.find(0) else panic("a taught step is shown"))) == incident.opens
+        if not step.act.is_performed() { missed += 1 }
+      }
+    }
+  }
+
+  expect missed > 0
 }

@@ -140,6 +140,66 @@ test "a trace says which material a repair brought in" {
   )
 }
 
+test "a remedy lands on the step with that number, and the numbers hold for the rest of the day" {
+  var game = Game(each(0..8))
+  _ = game.say("teach fish; done" + "; sleep".repeat(6) + "; watch fish")
+  before = copy game.village.customs[0]
+  shown = festivals.program(game.village, before)
+  verb = each("repair", "explain", "drop")
+  for place, index in shown {
+    var played = copy game
+    _ = played.say("{verb} {place + 1}")
+    after = played.village.customs[0]
+    expect festivals.program(played.village, after) == shown
+
+    act = before.steps[index].act
+    is_allowed = if verb == "repair" {
+      act.scale != :plain or not act.has_fit_material()
+    } else {
+      act.scale != :lost
+    }
+
+    expect (after.steps[index] != before.steps[index]) == is_allowed
+  }
+}
+
+test "a lesson can't use what has run out" {
+  var game = Game(2)
+  _ = game.say("teach fish; sing 3 out with the red; warn 5; done; sleep")
+  expect not game.village.supplies.has(:salt)
+  expect game.say("teach fish").contains("4. Rub the fish with kelp ash")
+  expect game.say("use 4").contains("sea salt There is none to be had")
+  expect game.say("use 4 salt") == refusals.message(:scarce_material)
+}
+
+test "the keeper and the farewell say whether a custom really works" {
+  var game = Game(each(0..10))
+  _ = game.say("teach fish; done; sleep; sleep; watch fish")
+  custom = copy game.village.customs[0]
+  expect game.say("ask").contains("you can see for yourself that it works") == custom.works()
+
+  today = if custom.works() { "It works today" } else { "It does not work today" }
+  expect game.say("quit").contains("for {custom.good_years} of its 200 years. {today}.")
+}
+
+test "the chimneys are counted on each arrival" {
+  var game = Game(2)
+  expect game.say("sleep").contains("12 chimneys") and game.say("sleep").contains("just as before")
+
+  grown = game.say("teach fish; sing 3; warn 5; done; sleep")
+  households = game.village.households
+  expect grown.contains("{households} chimneys") and grown.contains("up from 12")
+  expect game.say("teach fish; drop 2; done; sleep").contains("down from {households}")
+}
+
+test "help can be had anywhere, and a lesson's commands can't" {
+  var game = Game(1)
+  help = game.say("help")
+  expect help.contains("teach CRAFT") and game.say("teach fish; ?") == help
+  expect game.say("done; sleep; watch fish; " + each("use 4", "use 4 chalk", "add hop", "done"))
+    == refusals.message(:no_lesson_open)
+}
+
 type Number = Int where 0 <= it <= 9
 
 // Each move is a few lines, so that generated games get past the first menu.

@@ -18,6 +18,16 @@ test "the end of the input ends the game" with scenarios {
   })
 }
 
+test "a lesson that's unfinished when the input ends is not taught" with scenarios {
+  scenarios.run(main, autostart: false, () => {
+    expect run_command("--seed 7", input: "teach fish\ndone\n").stdout.contains("was taught today")
+
+    unfinished = run_command("--seed 7", input: "teach fish\n")
+    expect unfinished.exit_code == 0 and unfinished.stdout.contains("WHAT YOU LEAVE BEHIND")
+    expect not unfinished.stdout.contains("was taught today")
+  })
+}
+
 test "a bad seed is refused" with scenarios {
   scenarios.run(main, autostart: false, () => {
     played = run_command("--seed fish")
