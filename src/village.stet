@@ -206,7 +206,6 @@ pub fn Village.pass_century(edit self) {
     @change_supplies(year)
     spec earlier = @customs
     for index in 0..@customs.size {
-      invariant @customs.size == earlier.size
       invariant every other, custom in @customs {
         custom.good_years
           == earlier[other].good_years + if other < index and does_its_job(custom) { 10 } else { 0 }
