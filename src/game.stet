@@ -57,6 +57,14 @@ pub fn Game.answer(edit self, line: [u8]) -> Page {
     index < village.customs.size and old @watching == village.customs[index].craft
   }
 
+  claim if commands.parse(line) returns some(command) and @watching is some(craft) {
+    if command is :watch(asked) and old @draft is none {
+      craft == asked
+    } else {
+      old @watching == craft
+    }
+  }
+
   var page = Page()
   {
     if commands.parse(line) is some(command) { @obey(command, edit page) }
