@@ -131,6 +131,22 @@ test "a step's number doesn't land on an earlier ceremony when a watch is refuse
     == refusals.message(:not_watching)
 }
 
+test "a step's number doesn't land on an earlier ceremony after a misspelling or a lesson" {
+  var game = Game(2)
+  _ = game.say("teach fish; done; sleep; watch fish")
+  _ = game.say(
+    each(
+      "watch chanel",
+      "teach chanel",
+      "teach well; done",
+      "teach well; cancel",
+      "teach well; done; watch fish; teach channel",
+    )
+  )
+  expect game.say("drop 2") == refusals.message(:not_watching)
+  expect game.say("watch fish; drop 2").contains("You tell them never again")
+}
+
 test "a trace says which material a repair brought in" {
   var game = Game(2)
   _ = game.say("teach fish; sing 3 out with the red; warn 5; done; sleep; watch fish; repair 4")
