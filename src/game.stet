@@ -18,6 +18,9 @@ pub type Game {
   draft: Lesson? = none,    // The lesson that's being prepared.
   watching: Craft? = none,  // The ceremony that step numbers refer to, outside a lesson.
 }
+  // Step numbers refer to just one list at a time.
+  claim @draft is none or @watching is none
+
   // No line takes anything back: the village is never swapped for another, or for an earlier one.
   claim every method {
     @village.seed == old @village.seed and (old @village).chronicle.is_prefix_of(@village.chronicle)
@@ -57,13 +60,18 @@ pub fn Game.answer(edit self, line: [u8]) -> Page {
     index < village.customs.size and old @watching == village.customs[index].craft
   }
 
+  // Asking for another list of steps ends the watch, even if that's refused. So a number that's
+  // meant for one list never lands on an earlier one.
   claim if commands.parse(line) returns some(command) and @watching is some(craft) {
-    if command is :watch(asked) and old @draft is none {
-      craft == asked
-    } else {
-      old @watching == craft
+    match command {
+      :watch(asked) => craft == asked
+      :teach(_) | :sleep => false
+      else => old @watching == craft
     }
   }
+
+  claim if commands.parse(line) fails :unknown_craft { @watching is none }
+  claim commands.parse(line) returns some(_) or @watching is none or @watching == old @watching
 
   var page = Page()
   {
@@ -177,6 +185,8 @@ fn Game.obey_at_ceremony(edit self, index: Size, command: Command, edit page: Pa
 }
 
 fn Game.obey_in_lesson(edit self, draft: Lesson, command: Command, edit page: Page) {
+  proved require @watching is none
+
   match command {
     :look => scenes.lesson(edit page, draft)
     :list_materials(number) => {
