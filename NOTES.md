@@ -25,6 +25,8 @@
 - A lost step that I taught is always listed, and so can be repaired. One that began with an incident is
   listed only on the visit when it's first missed, if it was there on the visit before, or on the day
   I stop it. A step's number doesn't change during a visit.
+- Typing `teach` or `watch` ends the watch of the ceremony before, even if the craft is misspelled or
+  the order is refused. Step numbers are then refused until a lesson is open or a ceremony is watched.
 - A custom has at most one song and one warning at a time.
 - A step is impressive if it's showy in itself, uses a precious material or is backed by a warning.
   Any other is dull. Dull steps wither faster beside grand ones, and slower if they have a story.

@@ -77,6 +77,8 @@ pub fn Game.answer(edit self, line: [u8]) -> Page {
   {
     if commands.parse(line) is some(command) { @obey(command, edit page) }
   } catch refusal {
+    // A watch or a lesson was asked for, though of no craft that's known.
+    if refusal == :unknown_craft { @watching = none }
     page.paragraph(refusals.message(refusal))
   }
 
@@ -120,6 +122,11 @@ spec fn only_looks(command: Command) -> Bool {
 }
 
 fn Game.obey_on_shore(edit self, command: Command, edit page: Page) {
+  proved require @draft is none
+
+  // Even if this is refused, the next step number mustn't land on the ceremony before.
+  if command is :teach(_) | :watch(_) | :sleep { @watching = none }
+
   match command {
     :look => scenes.shore(edit page, @village)
     :teach(craft) => {
@@ -134,8 +141,6 @@ fn Game.obey_on_shore(edit self, command: Command, edit page: Page) {
       @draft = draft
     }
     :watch(craft) => {
-      // If this is refused, the next step number mustn't land on the ceremony before.
-      @watching = none
       index = @village.find(craft) else fail Refusal.not_taught
       festivals.watch(edit page, @village, @village.customs[index])
       scenes.options_at_ceremony(edit page, @village, @village.customs[index])
@@ -146,7 +151,6 @@ fn Game.obey_on_shore(edit self, command: Command, edit page: Page) {
     :sleep => {
       earlier_households = @village.households
       @village.pass_century()
-      @watching = none
       scenes.arrival(edit page, @village, earlier_households)
     }
     :list_materials(_) | :use_material(..) | :invent(_) | :done | :cancel =>
