@@ -22,6 +22,19 @@ test "the player's words are kept, without their wrapping" {
   expect parse("drop 99999999999999999999") fails :unknown_step
 }
 
+test "the player's words aren't turned into something else" {
+  cases: List<(Text, Command)> = [
+    ("sing 3 lest we forget", :give_reason(3, :song, "lest we forget")),
+    ("warn 4 because salt keeps rot out", :give_reason(4, :warning, "because salt keeps rot out")),
+    ("explain 4 or else it rots", :give_reason(4, :explanation, "or else it rots")),
+    ("explain 1 because...", :give_reason(1, :explanation, "")),
+    (`sing 1 "hip" and "hooray"`, :give_reason(1, :song, `"hip" and "hooray"`)),
+    ("add BOW LOW", :invent("BOW LOW")),
+  ]
+  (line, command) = each(cases)
+  expect parse(line) == command
+}
+
 test "a material goes by any words that name only it" {
   material = each(Material.all)
   expect parse("use 4 {material.label}") == :use_material(4, material)
