@@ -1,3 +1,6 @@
+import ./lore
+import ./steps { Reason }
+
 test "case and spacing don't matter" {
   expect parse("  TEACH\tSalting  Fish ") == :teach(:fish)
   expect parse("watch channel") == :watch(:channel)
@@ -33,6 +36,29 @@ test "the player's words aren't turned into something else" {
   ]
   (line, command) = each(cases)
   expect parse(line) == command
+}
+
+// Words that a player might use, and that the game might take for wrapping.
+table Word | typed: Str {
+  because  | "because"
+  or_else  | "or else"
+  lest     | "lest"
+  plain    | "rot"
+  quoted   | `"hey ho"`
+  shouted  | "BOW"
+}
+
+test "a reason or a step is read back word for word" (first: Word, second: Word, rest: List<Word>) {
+  tail = ([second] + rest).map(word => word.typed).join(" ")
+  typed = "{first.typed} {tail}"
+  (verb, expected) = each(
+    ("explain", if first == :because { typed } else { "because {typed}" }),
+    ("warn", if first is :or_else | :lest { "or else {tail}" } else { "or else {typed}" }),
+    ("sing", "and sing: \"{typed}\""),
+  )
+  :give_reason(_, manner, words) = parse("{verb} 1 {typed}") else panic("it's a reason")
+  expect lore.clause(Reason { manner, words }) == expected
+  expect parse("add {typed}") == :invent(typed)
 }
 
 test "a material goes by any words that name only it" {
