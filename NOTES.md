@@ -27,6 +27,8 @@
   I stop it. A step's number doesn't change during a visit.
 - Typing `teach` or `watch` ends the watch of the ceremony before, even if the craft is misspelled or
   the order is refused. Step numbers are then refused until a lesson is open or a ceremony is watched.
+- My own words are repeated as I typed them, less any quotes around the whole and punctuation at the
+  ends. A leading "because" in an explanation, or "or else" or "lest" in a warning, isn't said twice.
 - A custom has at most one song and one warning at a time.
 - A step is impressive if it's showy in itself, uses a precious material or is backed by a warning.
   Any other is dull. Dull steps wither faster beside grand ones, and slower if they have a story.

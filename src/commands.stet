@@ -99,14 +99,24 @@ fn number_in(text: Str) -> Int {
 
 fn give_reason(manner: Manner, text: Str) -> Command {
   (number, after) = text.cut(' ')
-  var words = phrase(after else "")
+  :give_reason(number_in(number), manner, without_joiner(manner, phrase(after else "")))
+}
 
-  // The game supplies the joining word itself.
-  for joiner in ["because ", "or else ", "lest "] {
-    if words.lower_ascii().starts_with(joiner) { words = words[joiner.size..] }
+// The game supplies the word that joins a reason to its step. Any other is part of the reason.
+fn without_joiner(manner: Manner, words: Str) -> Str {
+  joiners: List<Text> = match manner {
+    :explanation => ["because"]
+    :warning => ["or else", "lest"]
+    :song => []
   }
 
-  :give_reason(number_in(number), manner, words)
+  for joiner in joiners {
+    if "{words.lower_ascii()} ".starts_with("{joiner} ") {
+      return words[joiner.size..].trim_start()
+    }
+  }
+
+  words
 }
 
 fn use_material(text: Str) -> Command {
@@ -125,11 +135,18 @@ fn invent(text: Str) -> Command {
   words = phrase(text)
   if words.is_empty() { fail Refusal.no_words }
   first = unicode.first_graphemes(words, 1)
-  :invent(unicode.lower(first) + words[first.size..])
+  rest = words[first.size..]
+
+  // A word in capitals stays as it is.
+  (rest_of_word, _) = rest.cut(' ')
+  :invent(
+    if unicode.lower(rest_of_word) == rest_of_word { unicode.lower(first) + rest } else { words }
+  )
 }
 
 // Leaves out what would clash with the punctuation that the game puts around the words.
 fn phrase(text: Str) -> Str {
-  unquoted = text.strip_prefix("\"")?.strip_suffix("\"") else text
+  inside = text.strip_prefix("\"")?.strip_suffix("\"") else text
+  unquoted = if inside.has('"') { text } else { inside }
   unquoted.trim_chars(ending_marks)
 }
