@@ -179,6 +179,30 @@ test "a remedy lands on the step with that number, and the numbers hold for the 
   }
 }
 
+// A game in which the player is watching them lower a goat into the well, and that step's number.
+fn watching_the_goat() -> (Game, Int) {
+  for seed in 0..1000 {
+    var game = Game(seed)
+    watched = game.say("teach well; done; sleep; watch well")
+    for number in 1..=9 {
+      if watched.contains("{number}. They lower a goat into the well.") { return (game, number) }
+    }
+  }
+
+  panic("some village takes to it")
+}
+
+test "nobody vouches for a harmful step" {
+  (found, number) = watching_the_goat()
+  var game = copy found
+  if each(true, false) {
+    expect not game.say("explain {number}; ask {number}").contains("We do that because")
+  } else {
+    refused = game.say("repair {number}")
+    expect refused == refusals.message(:nothing_to_repair) and not refused.contains("should be")
+  }
+}
+
 test "a lesson can't use what has run out" {
   var game = Game(2)
   _ = game.say("teach fish; sing 3 out with the red; warn 5; done; sleep")
