@@ -1,6 +1,7 @@
 import ./acts { Act }
+import ./crafts { Action }
 import ./lessons { Lesson }
-import ./steps { Belief }
+import ./steps { Belief, Manner }
 
 fn after_a_century() -> Village {
   var village = Village(1)
@@ -28,4 +29,15 @@ test "the helper says what can be seen, whatever is believed" (belief: Belief) {
   expect observation(step).contains("until we get to that part")
   step.act = Act { action: :gut, material: :flint }
   expect observation(step).contains("Nobody needs telling")
+}
+
+test "a keeper means to give a step up just if the harm in it is understood" {
+  village = after_a_century()
+  action = each(Action.all)
+  manner = each(Manner.all)
+  reason = Reason { manner, words: "it matters" }
+  step = Step { act: Act { action, material: none }, origin: :lesson(0, 0), belief: :told(reason) }
+  said = belief(village, step)
+  expect said.contains("it matters")
+  expect said.contains("give it up") == (action.effect is :spoils(_) and manner != :warning)
 }
