@@ -62,6 +62,8 @@ fn belief(village: Village, step: Step) -> Text {
   if not step.act.is_performed() { return "That is no part of it. I think I would know." }
 
   match step.belief {
+    :told(reason) if step.is_understood() and step.act.action.effect is :spoils(_) =>
+      "The Islander told us: '{reason.words}'. We mean to give it up, one of these years."
     :told(reason) => retold(reason)
     :memory => {
       (incident, year) =

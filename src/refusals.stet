@@ -36,7 +36,7 @@ pub table message(refusal: Refusal) -> Str {
   :empty_lesson      => "A lesson needs at least one step."
   :taught_today      => "You taught it only today. Give it a hundred years."
   :second_chance     => "The keepers have heard you out once, and will not again this century."
-  :nothing_to_repair => "That step is being done just as it should be."
+  :nothing_to_repair => "That step has not slipped, so there is nothing to repair."
   :not_performed     => "Nobody does that any more. Only a repair would bring it back."
   :second_song       => "They can only carry one song for each custom, and this one has its song."
   :second_warning    => "They can only dread one thing in each custom, and this one has its warning."
