@@ -156,6 +156,28 @@ test "a trace says which material a repair brought in" {
   )
 }
 
+test "a trace doesn't say that a useless substitute served" {
+  var replaced = 0
+  for seed in 0..40 {
+    var game = Game(seed)
+    _ = game.say("teach fish; use 4 oak; warn 4; done; sleep; watch fish")
+    for number in 4..=8 {
+      traced = game.say("trace {number}")
+      if not traced.contains("taught: rub the fish") { continue }
+      if traced.contains("they took alder poles") { replaced += 1 }
+      expect not traced.contains("served as well")
+    }
+  }
+
+  expect replaced > 0
+}
+
+test "a trace doesn't turn a warning into a prophecy" {
+  var game = Game(1)
+  _ = game.say("teach channel; done; sleep; watch channel; warn 3 the mud will rise")
+  expect game.say("trace 3").ends_with("or else the mud will rise.")
+}
+
 test "a remedy lands on the step with that number, and the numbers hold for the rest of the day" {
   var game = Game(each(0..8))
   _ = game.say("teach fish; done" + "; sleep".repeat(6) + "; watch fish")
