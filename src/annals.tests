@@ -1,5 +1,6 @@
+import ./acts { Act }
 import ./lessons { Lesson }
-import ./steps { Reason }
+import ./steps { Manner, Reason }
 
 fn as_one_line(page: Page) -> Text { page.lines.join(" ").words().list().join(" ") }
 
@@ -68,6 +69,38 @@ test "each change is told as what it was" {
   ]
   (change, words) = each(tellings)
   expect told_change(change).contains(words)
+}
+
+// What a trace of the step says, if this is its whole history.
+fn traced(village: Village, take step: Step, change: Change) -> Text {
+  step.record(5, change)
+  var page = Page()
+  trace_descent(edit page, village, step)
+  as_one_line(page)
+}
+
+test "a substitute is said to have served as well just if both materials did the job" {
+  village = after_centuries(1, each(Craft.all), 0)
+  for step in village.customs[0].steps.filter(step => step.act.material is not none) {
+    for missing in Material.all {
+      for substitute in Material.all {
+        did_the_job =
+          [missing, substitute].all(material => Act { ..step.act, material }.takes_effect())
+        expect traced(village, step, :replaced(missing, substitute)).contains("served as well")
+          == did_the_job
+      }
+    }
+  }
+}
+
+test "a trace says how a reason was given" {
+  village = after_centuries(1, :fish, 0)
+  manner = each(Manner.all)
+  reason = Reason { manner, words: "Tam will know" }
+  text = traced(village, village.customs[0].steps[0], :remedied(:tell(reason)))
+  expect text.contains("Tam will know")
+  expect text.contains("song") == (manner == :song)
+  expect text.contains("or else") == (manner == :warning)
 }
 
 test "each event is told as what it was" {
