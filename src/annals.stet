@@ -1,6 +1,6 @@
 // What the chronicler reads out: the village's history, and the descent of a single step.
 import ./chronicle { Entry }
-import ./crafts { Craft }
+import ./crafts { Action, Craft }
 import ./festivals
 import ./lore
 import ./materials { Material }
@@ -36,7 +36,9 @@ pub fn trace_descent(edit page: Page, village: Village, step: Step) {
     )
   }
 
-  for each in step.history { dated(edit page, each.year, told_change(each.change)) }
+  for each in step.history {
+    dated(edit page, each.year, told_change(step.act.action, each.change))
+  }
 }
 
 fn chronicler(village: Village) -> Text { names.person(village.seed, village.year, :chronicler) }
@@ -78,7 +80,7 @@ table cause_of_shortage(material: Material) -> Str {
   else               => "The peddlers stopped coming"
 }
 
-fn told_change(change: Change) -> Text {
+fn told_change(action: Action, change: Change) -> Text {
   match change {
     :forgot(reason) => match reason.manner {
       :explanation => "The last person who knew the reason died."
@@ -99,8 +101,8 @@ fn told_change(change: Change) -> Text {
       :skimped => "It began to be hurried."
       else => "People tired of it, and it was done more simply."
     }
-    :replaced(missing, substitute) => if missing.virtue is not none
-        and substitute.virtue == missing.virtue {
+    :replaced(missing, substitute) => if missing.virtue == action.virtue
+        and substitute.virtue == action.virtue {
       "For want of {missing.label} they took {substitute.label}, which served as well."
     } else if substitute.look == missing.look {
       "For want of {missing.label} they took {substitute.label}, which looked much the same."
@@ -111,7 +113,11 @@ fn told_change(change: Change) -> Text {
     :took_up(material) => "From then on they used {material.label}."
     :banned => "Reformers banned it as a vanity."
     :given_up => "Knowing the harm in it, they gave it up."
-    :remedied(:tell(reason)) => "The Islander told them: \"{capitalized(reason.words)}.\""
+    :remedied(:tell(reason)) => match reason.manner {
+      :explanation => "The Islander told them: \"{capitalized(reason.words)}.\""
+      :song => "The Islander taught them a song: \"{capitalized(reason.words)}.\""
+      :warning => "The Islander warned them that it must be done, or else {reason.words}."
+    }
     :remedied(:repair) => "The Islander showed them how it should be done."
     :remedied(:drop) => "The Islander told them to stop."
   }

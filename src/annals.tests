@@ -16,7 +16,9 @@ test "a trace reads out a step's whole history, in order" (seed: Int, craft: Cra
   for step in village.customs[0].steps {
     var page = Page()
     trace_descent(edit page, village, step)
-    history = step.history.map(dated => " {dated.year} {told_change(dated.change)}").join("")
+    history = step.history
+      .map(dated => " {dated.year} {told_change(step.act.action, dated.change)}")
+      .join("")
     expect as_one_line(page).ends_with(history)
     expect step.history.map(dated => dated.year).is_sorted()
     expect step.history.all(dated => village.chronicle[step.origin.entry()].year < dated.year < 500)
@@ -68,7 +70,7 @@ test "each change is told as what it was" {
     (:remedied(:drop), "to stop"),
   ]
   (change, words) = each(tellings)
-  expect told_change(change).contains(words)
+  expect told_change(:salt, change).contains(words)
 }
 
 // What a trace of the step says, if this is its whole history.
