@@ -81,6 +81,17 @@ test "a forgotten reason lives on as the chant at a grand step" {
   expect utterance(step, 200) == "The crowd chants: \"Rotabeg, theabel!\""
 }
 
+test "the crowd doesn't chant a reason that a newer one has replaced" {
+  village = village_with_fish()
+  var step = copy village.customs[0].steps[0]
+  step.record(40, :forgot(Reason { manner: :explanation, words: "older words" }))
+  step.apply(:tell(Reason { manner: :song, words: "newer words" }), 100, village.supplies)
+  step.apply(:drop, 200, village.supplies)
+  step.apply(:repair, 300, village.supplies)
+  step.act.scale = :grand
+  expect utterance(step, 400) is none
+}
+
 test "each scale has its own words" {
   village = village_with_fish()
   var step = copy village.customs[0].steps[0]
