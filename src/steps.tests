@@ -120,3 +120,24 @@ test "people don't go back when the old material returns" (seed: Int) {
   step = aged(step_of(:gut, :iron, told(:song)), 1, seed, [:iron])
   expect aged(step, 50, seed).act.material == :flint
 }
+
+type Turn = remedy(Remedy) | century
+
+test "the only words to be forgotten are the last that were given" (turns: List<Turn>, seed: Int) {
+  var step = step_of(:ring_bell, belief: told(:explanation)), rng = random.new(seed)
+  var last_given = "it matters"
+  supplies = Supplies()
+  for year, turn in turns {
+    match turn {
+      :remedy(remedy) => {
+        step.apply(remedy, year, supplies)
+        if remedy is :tell(reason) { last_given = reason.words }
+      }
+      :century => for _ in 0..10 { step.age(Times { year, supplies }, edit rng) }
+    }
+
+    if step.forgotten_words() is some((words, _)) {
+      expect words == last_given and step.belief is not :told(_)
+    }
+  }
+}
