@@ -72,8 +72,8 @@ pub fn Step.is_told_as(self, manner: Manner) -> Bool {
 
 // The words of the last reason that was forgotten, and when, unless a new one has been given since.
 pub fn Step.forgotten_words(self) -> (Text, Int)? {
-  if @belief is :told(_) { return none }
   for _, dated in reverse @history {
+    if dated.change is :remedied(:tell(_)) { return none }
     if dated.change is :forgot(reason) { return (reason.words, dated.year) }
   }
 
