@@ -26,22 +26,37 @@ pub spec fn replayed(first: Form, history: [DatedChange]) -> Form? {
 }
 
 spec fn could_happen(change: Change, form: Form) -> Bool {
+  // Only the player can do anything to a step that's lost.
+  if form.act.scale == :lost { return change is :remedied(_) }
+
   is_understood = form.belief is :told(reason) and reason.manner != :warning
+  is_valued = is_understood or is_plainly_useful(form.act)
   match change {
     :forgot(forgotten) => form.belief == :told(forgotten)
     :forgot_incident => form.belief == :memory
     :made_myth | :made_legend(_) => form.belief == :habit
-    :grew(scale) => Int(scale) == Int(form.act.scale) + 1
-    :withered(scale) => Int(scale) == Int(form.act.scale) - 1
-      and not is_understood
-      and not is_plainly_useful(form.act)
-    :banned => form.act.scale == :lavish and not is_understood and not is_plainly_useful(form.act)
-    :replaced(missing, _) => form.act.material == missing and missing.is_precious
+    :grew(scale) => Int(scale) == Int(form.act.scale) + 1 and impresses(form)
+    :withered(scale) =>
+      Int(scale) == Int(form.act.scale) - 1 and not impresses(form) and not is_valued
+    :banned => form.act.scale == :lavish and not is_valued
+    :replaced(missing, substitute) => form.act.material == missing
+      and missing.is_precious
+      and if is_valued and form.act.action.virtue is not none {
+        substitute.virtue == form.act.action.virtue
+      } else {
+        substitute.look == missing.look
+      }
     :took_up(material) => material.virtue == form.act.action.virtue
     :put_right => is_understood
     :given_up => is_understood and form.act.action.effect is :spoils(_)
     :remedied(_) => true
   }
+}
+
+spec fn impresses(form: Form) -> Bool {
+  form.act.action.is_showy
+    or (form.act.material is some(material) and material.is_precious)
+    or (form.belief is :told(reason) and reason.manner == :warning)
 }
 
 spec fn changed(form: Form, change: Change) -> Form {

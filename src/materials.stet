@@ -60,6 +60,8 @@ pub fn Supplies.best_for(self, virtue: Virtue) -> Material {
 
 // The choice of someone who only knows how the material looked. It may happen to work.
 pub fn Supplies.look_alike(self, missing: Material, edit rng: Rng) -> Material {
+  claim result.look == missing.look and @has(result)
+
   alike = Material.all.filter(material => material.look == missing.look and @has(material))
   rng.choice(alike) else panic("every look has a humble material")
 }

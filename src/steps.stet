@@ -178,6 +178,7 @@ pub fn Step.record(edit self, year: Int, take change: Change) {
 }
 
 fn Step.drift_in_belief(edit self, year: Int, gossip: Incident?, edit rng: Rng) {
+  proved require @act.is_performed()
   claim is_later_form(old self, self)
 
   match @belief {
@@ -203,6 +204,7 @@ fn Step.drift_in_belief(edit self, year: Int, gossip: Incident?, edit rng: Rng) 
 }
 
 fn Step.replace_scarce_material(edit self, times: Times, edit rng: Rng) {
+  proved require @act.is_performed()
   claim is_later_form(old self, self)
 
   missing = @act.material else return
