@@ -102,12 +102,14 @@ pub fn Custom.performs(self, action: Action) -> Bool {
 
 // Starts repeating the incident that's at `entry` in the chronicle.
 pub fn Custom.adopt(edit self, incident: Incident, entry: Size) {
-  claim keeps_plain_benefits(old self, self)
+  claim keeps_plain_benefits(old self, self) and keeps_taught_steps(old self, self)
 
   act = Act { action: incident.action, material: none }
   step = Step { act, origin: :incident(entry), belief: :memory }
   if @steps.find_where(
-    earlier => earlier.act.action == act.action and not earlier.act.is_performed()
+    earlier => earlier.origin is :incident(_)
+      and earlier.act.action == act.action
+      and not earlier.act.is_performed()
   ) is some(index) {
     @steps[index] = step
   } else {
@@ -141,4 +143,11 @@ pub spec fn keeps_plain_benefits(earlier: Custom, later: Custom) -> Bool {
           and is_plainly_useful(later.steps[index].act)
       }
     }
+}
+
+// Each step that the player taught keeps its place and its history, even if it's lost.
+pub spec fn keeps_taught_steps(earlier: Custom, later: Custom) -> Bool {
+  later.steps.size >= earlier.steps.size and every index, step in earlier.steps {
+    if step.origin is :lesson(..) { is_later_form(step, later.steps[index]) }
+  }
 }

@@ -18,6 +18,10 @@ pub spec fn continues_history(earlier: Step, later: Step) -> Bool {
   }
 }
 
+pub spec fn remedies_in(history: [DatedChange]) -> Int {
+  history.count(dated => dated.change is :remedied(_))
+}
+
 // Returns none if some change couldn't have happened to the step as it then was.
 pub spec fn replayed(first: Form, history: [DatedChange]) -> Form? {
   last = history.last() else return first

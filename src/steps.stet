@@ -2,7 +2,7 @@
 import random { Rng }
 import ./acts { Act, Scale, is_plainly_useful, is_really_done }
 import ./crafts { Incident }
-import ./histories { continues_history }
+import ./histories { continues_history, remedies_in }
 import ./materials { Material, Supplies }
 
 // All chances are percentages, for one decade.
@@ -117,10 +117,12 @@ pub fn Step.age(edit self, times: Times, edit rng: Rng) {
 }
 
 // The later step has the earlier one's descent and history, and any benefit that was plain to see.
+// Nothing that has happened since is put down to the player.
 pub spec fn is_later_form(earlier: Step, later: Step) -> Bool {
   later.origin == earlier.origin
     and later.act.action == earlier.act.action
     and continues_history(earlier, later)
+    and remedies_in(later.history) == remedies_in(earlier.history)
     and if is_plainly_useful(earlier.act) { is_plainly_useful(later.act) }
 }
 

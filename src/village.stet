@@ -3,7 +3,7 @@ import random { Rng }
 import ./acts { is_really_done }
 import ./chronicle { Entry, Event, descends_from, is_fully_traced }
 import ./crafts { Craft, Incident }
-import ./customs { Custom, does_its_job, keeps_plain_benefits }
+import ./customs { Custom, does_its_job, keeps_plain_benefits, keeps_taught_steps }
 import ./lessons { Lesson, TaughtStep }
 import ./materials { Material, Supplies }
 import ./refusals { Refusal }
@@ -56,6 +56,9 @@ pub type Village {
   // Only the player can put an end to a step whose benefit is plain.
   claim every method except [teach, tend] { all_keep_plain_benefits(old @customs, @customs) }
 
+  // Nothing else takes a taught step out of its custom, rewrites its past or speaks for the player.
+  claim every method except [teach, tend] { all_keep_taught_steps(old @customs, @customs) }
+
 pub fn Village.new(seed: Int) -> Village { Village { seed, rng: random.new(seed) } }
 
 pub fn Village.find(self, craft: Craft) -> Size? {
@@ -107,6 +110,11 @@ pub fn Village.teach(edit self, lesson: Lesson) {
   claim if fails { identical(self, old self) }
 
   claim identical(self, Village { ..old self, customs: @customs, chronicle: @chronicle })
+
+  // The custom begins with every step of the lesson.
+  claim if succeeds {
+    any custom in @customs { custom == Custom(lesson, @year, (old @chronicle).size) }
+  }
 
   // The chronicle gets the lesson just as it was given.
   claim if succeeds {
@@ -225,6 +233,11 @@ spec fn all_keep_plain_benefits(earlier: [Custom], later: [Custom]) -> Bool {
     and every index, custom in earlier { keeps_plain_benefits(custom, later[index]) }
 }
 
+spec fn all_keep_taught_steps(earlier: [Custom], later: [Custom]) -> Bool {
+  later.size == earlier.size
+    and every index, custom in earlier { keeps_taught_steps(custom, later[index]) }
+}
+
 spec fn has_no_new_good_years(earlier: [Custom], later: [Custom]) -> Bool {
   later.size == earlier.size
     and every index, custom in earlier { later[index].good_years == custom.good_years }
@@ -244,8 +257,13 @@ fn Village.age_custom(edit self, index: Size, year: Int) {
   worked = @customs[index].works()
   recent = @incidents_since(year - years_between_repeats)
   @customs[index].age(year, @supplies, recent.last(), edit @rng)
+
+  // Without these steps, one for each stage of the decade, the proof takes a long search.
+  prove all_keep_taught_steps(old @customs, @customs)
   if happens(incident_chance, edit @rng) { @have_incident(index, year, recent) }
+  prove all_keep_taught_steps(old @customs, @customs)
   if happens(reform_chance, edit @rng) { @reform(index, year) }
+  prove all_keep_taught_steps(old @customs, @customs)
   @customs[index].rename()
 
   if @customs[index].works() { @customs[index].good_years += 10 }
