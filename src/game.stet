@@ -60,6 +60,17 @@ pub fn Game.answer(edit self, line: [u8]) -> Page {
     index < village.customs.size and old @watching == village.customs[index].craft
   }
 
+  // The remedy is the one that was asked for, and it goes to the step that has that number.
+  claim before Village.tend(village, index, step_index, remedy) {
+    if commands.parse(line) returns some(command) {
+      asks_for(command, remedy)
+        and command.step_number() is some(number)
+        and if festivals.program(village, village.customs[index]) returns shown {
+          shown.get(number - 1) == step_index
+        }
+    }
+  }
+
   // Asking for another list of steps ends the watch, even if that's refused. So a number that's
   // meant for one list never lands on an earlier one.
   claim if commands.parse(line) returns some(command) and @watching is some(craft) {
@@ -107,6 +118,16 @@ spec fn is_deed(command: Command, is_in_lesson: Bool) -> Bool {
     command == :done
   } else {
     command is :sleep | :give_reason(..) | :repair(_) | :drop(_)
+  }
+}
+
+spec fn asks_for(command: Command, remedy: Remedy) -> Bool {
+  match remedy {
+    :repair => command is :repair(_)
+    :drop => command is :drop(_)
+    :tell(reason) => command is :give_reason(_, manner, words)
+      and reason.manner == manner
+      and (words.is_empty() or reason.words == words)
   }
 }
 
