@@ -50,6 +50,9 @@ pub type Village {
     every other in 0..index { @customs[other].craft != custom.craft }
   }
 
+  // The village is never smaller than the bare shore supports, or larger than its customs could.
+  claim 12 <= @households <= 12 + 20 * @customs.size
+
   // What's in the chronicle is never changed or struck out.
   claim every method { (old @chronicle).is_prefix_of(@chronicle) }
 
@@ -152,6 +155,14 @@ pub fn Village.tend(edit self, index: Size, step_index: Size, remedy: Remedy) {
     succeeds
   }
 
+  // No step gets a song or a warning that another one already has.
+  claim if remedy is :tell(reason)
+      and reason.manner != :explanation
+      and not before.steps[step_index].is_told_as(reason.manner)
+      and before.steps.any(step => step.is_told_as(reason.manner)) {
+    fails
+  }
+
   // An explanation, a song or a warning is taken to heart, and changes nothing that's done today.
   claim if succeeds and remedy is :tell(reason) {
     @customs[index].steps[step_index].belief == :told(reason)
@@ -200,6 +211,11 @@ pub fn Village.pass_century(edit self) {
   // A village doesn't prosper in a century when no custom did any good.
   claim if has_no_new_good_years(old @customs, @customs) { @households <= max(old @households, 12) }
 
+  // Nor does it fail to prosper while a custom works for the whole of one.
+  claim if has_good_run(old @customs, @customs, 100) {
+    @households >= min(old @households + 10, 32)
+  }
+
   for decade in 0..10 {
     invariant @customs.size == (old @customs).size
     invariant every index, custom in old @customs {
@@ -208,6 +224,14 @@ pub fn Village.pass_century(edit self) {
 
     invariant if has_no_new_good_years(old @customs, @customs) {
       @households <= max(old @households, 12)
+    }
+
+    invariant every index, custom in old @customs {
+      @customs[index].good_years <= custom.good_years + 10 * decade
+    }
+
+    invariant if has_good_run(old @customs, @customs, 10 * decade) {
+      @households >= min(old @households + decade, 32)
     }
 
     year = @year + 10 * decade + @rng.between(1, 9)
@@ -241,6 +265,11 @@ spec fn all_keep_taught_steps(earlier: [Custom], later: [Custom]) -> Bool {
 spec fn has_no_new_good_years(earlier: [Custom], later: [Custom]) -> Bool {
   later.size == earlier.size
     and every index, custom in earlier { later[index].good_years == custom.good_years }
+}
+
+spec fn has_good_run(earlier: [Custom], later: [Custom], years: Int) -> Bool {
+  later.size == earlier.size
+    and any index, custom in earlier { later[index].good_years == custom.good_years + years }
 }
 
 fn Village.age_custom(edit self, index: Size, year: Int) {
