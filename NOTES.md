@@ -8,6 +8,17 @@
   player's own words, which the game repeats but doesn't interpret.
 - **Does the game end, and is it saved?** The spec speaks of neither. It goes on until the player
   quits, and writes no files.
+- **Can a lost step that began with an incident be repaired later?** Here it's listed for one visit
+  at most, and after that it has no number to repair it by, even if it was useful. Very rarely it
+  isn't listed at all, if its incident came again and it was lost twice between visits. Listing every
+  lost step would end both, and make an old ceremony's list several times as long.
+- **Which benefits can the villagers "plainly see"?** Here it's eight steps whose good shows there and
+  then, such as gutting. The candle in the well and the fog horn aren't among them, though people
+  "come up blue" and "every fog costs a boat" without them. So reformers may ban either once its
+  reason is forgotten. Counting them as plain would protect them.
+- **What should repairing a harmful step do?** Here it's a repair like any other: it has the goat
+  lowered into the well at its plain size, and spends the chance. Only `drop` ends it at once. A repair
+  could stop the step instead, or be refused.
 
 ## Rules that must always hold
 1. Every step in a ceremony descends from a step that I taught, or from an event in the village's
@@ -29,6 +40,7 @@
   the order is refused. Step numbers are then refused until a lesson is open or a ceremony is watched.
 - My own words are repeated as I typed them, less any quotes around the whole and punctuation at the
   ends. A leading "because" in an explanation, or "or else" or "lest" in a warning, isn't said twice.
+  A reason that's given with no words takes the usual ones, even if it had mine before.
 - A custom has at most one song and one warning at a time.
 - A step is impressive if it's showy in itself, uses a precious material or is backed by a warning.
   Any other is dull. Dull steps wither faster beside grand ones, and slower if they have a story.
