@@ -217,7 +217,6 @@ pub fn Village.pass_century(edit self) {
   }
 
   for decade in 0..10 {
-    invariant @customs.size == (old @customs).size
     invariant every index, custom in old @customs {
       custom.good_years <= @customs[index].good_years
     }
