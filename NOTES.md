@@ -1,21 +1,6 @@
 # Notes
 
 ## Open questions about the spec
-- **How often is "one chance"?** Here it's once for each ceremony on each visit. It could also mean
-  once a visit, or once ever.
-- **Can the player teach any procedure at all?** The game has to know whether a custom works, so
-  lessons start from the crafts that it knows. The reasons, and any extra steps, can be in the
-  player's own words, which the game repeats but doesn't interpret.
-- **Does the game end, and is it saved?** The spec speaks of neither. It goes on until the player
-  quits, and writes no files.
-- **Can a lost step that began with an incident be repaired later?** Here it's listed for one visit
-  at most, and after that it has no number to repair it by, even if it was useful. Very rarely it
-  isn't listed at all, if its incident came again and it was lost twice between visits. Listing every
-  lost step would end both, and make an old ceremony's list several times as long.
-- **Which benefits can the villagers "plainly see"?** Here it's eight steps whose good shows there and
-  then, such as gutting. The candle in the well and the fog horn aren't among them, though people
-  "come up blue" and "every fog costs a boat" without them. So reformers may ban either once its
-  reason is forgotten. Counting them as plain would protect them.
 - **What should repairing a harmful step do?** Here it's a repair like any other: it has the goat
   lowered into the well at its plain size, and spends the chance. Only `drop` ends it at once. A repair
   could stop the step instead, or be refused.
@@ -30,12 +15,15 @@
 5. Watching and asking never change history: the same seed and the same deeds give the same centuries.
 
 ## Other rules that a player would notice
+- A lesson starts from a craft that the game knows. The reasons, and any extra steps, can be in my own
+  words, which the game repeats but doesn't interpret.
+- For now, the game has no ending and isn't saved.
 - A visit needn't have a lesson. A craft can be taught afresh, which replaces its ceremony and spends
   the one chance with it. A ceremony can't be explained or repaired on the day it's taught.
 - A step left out of a lesson can't be repaired into being. The craft has to be taught afresh.
 - A lost step that I taught is always listed, and so can be repaired. One that began with an incident is
   listed only on the visit when it's first missed, if it was there on the visit before, or on the day
-  I stop it. A step's number doesn't change during a visit.
+  I stop it. It can't be repaired after that. A step's number doesn't change during a visit.
 - Typing `teach` or `watch` ends the watch of the ceremony before, even if the craft is misspelled or
   the order is refused. Step numbers are then refused until a lesson is open or a ceremony is watched.
 - My own words are repeated as I typed them, less any quotes around the whole and punctuation at the
@@ -50,6 +38,8 @@
   don't go back when the old material returns.
 - A repair, or a step's being put right, keeps its material if that works and can be had. Otherwise it
   takes the best that can, and the step's trace names it.
+- A benefit is plain if it shows there and then, as gutting's does. The well's candle and the fog horn
+  aren't plainly useful: their good is a disaster that doesn't happen, which nobody sees.
 - A benefit is plain only while there is one, so a step that's taught with a useless material can wither.
 - People who understand that a step does harm may give it up.
 - Reformers may ban a lavish step in an overgrown ceremony, unless it's understood or plainly useful.
