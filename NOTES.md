@@ -12,7 +12,8 @@
 3. A step whose benefit the villagers can plainly see is never dropped through forgetfulness.
 4. On each visit I get one lesson, and one chance to explain or repair each ceremony. An order that's
    refused uses up neither.
-5. Watching and asking never change history: the same seed and the same deeds give the same centuries.
+5. Watching and asking never change history. The same seed and the same accepted deeds give the same
+   centuries, from one version of the game to the next.
 
 ## Other rules that a player would notice
 - A lesson starts from a craft that the game knows. The reasons, and any extra steps, can be in my own

@@ -1,5 +1,7 @@
+import codec
+import sha256
 import ./acts { Act, Scale }
-import ./steps { Reason }
+import ./steps { Manner, Reason }
 
 fn taught(craft: Craft, seed: Int) -> Village {
   var village = Village(seed)
@@ -317,4 +319,45 @@ test "in time some step is explained by the tale of an incident that really happ
   }
 
   expect legends > 0
+}
+
+// Tries any remedy on any step, except for repairing one that does harm.
+fn Village.tend_at_random(edit self, index: Size, edit rng: Rng) {
+  step_index = rng.below(@customs[index].steps.size)
+  reason = Reason { manner: Manner.all[rng.below(3)], words: "it matters" }
+  remedy = [Remedy.repair, :drop, :tell(reason)][rng.below(3)]
+  is_harmful = @customs[index].steps[step_index].act.action.effect is :spoils(_)
+  if remedy == :repair and is_harmful { return }
+  @tend(index, step_index, remedy) catch _ {}
+}
+
+// A digest of all that happens in twenty villages, over thirty centuries with every custom.
+fn digest_of_centuries(is_tended: Bool) -> Text {
+  var digest = sha256.Sha256()
+  for seed in 0..20 {
+    var village = Village(seed), rng = random.new(seed)
+    for century in 0..30 {
+      if Craft.all.get(century) is some(craft) { village.teach(Lesson(craft, village.supplies)) }
+      village.pass_century()
+      digest.add("{village.households}")
+      for index in 0..village.customs.size {
+        if is_tended { village.tend_at_random(index, edit rng) }
+        for step in village.customs[index].steps {
+          digest.add("{step.act.action} {step.act.scale} {step.origin} {step.history}")
+        }
+      }
+    }
+
+    for entry in village.chronicle {
+      if entry.event is not :taught(_) { digest.add("{entry}") }
+    }
+  }
+
+  codec.hex(digest.digest()[..8])
+}
+
+// Players come back to a village by its seed, so these may change only if the owner asks for it.
+test "a seed and its deeds give the centuries that they always have" {
+  expect digest_of_centuries(false) == "3c2f08bd1a96ae73"
+  expect digest_of_centuries(true) == "b8415217b5c7519f"
 }
