@@ -225,6 +225,38 @@ test "nobody vouches for a harmful step" {
   }
 }
 
+const does_harm =
+  "That step does harm, and a repair would not cure it. Type drop and its number to stop it."
+
+test "a repair doesn't put the goat back in the well, or spend the chance" {
+  var game = Game(85)
+  expect game.say("teach well; done; sleep; sleep; watch well")
+    .contains("9. (They no longer lower a goat into the well.)")
+  expect game.say("repair 9") == "That step did nothing but harm, and is better left lost."
+
+  repaired = game.say("repair 6")
+  expect repaired.contains("show them how to drive the animals") and repaired.contains("It works.")
+}
+
+test "a repair of the goat that's still lowered leaves the chance to stop it" {
+  var game = Game(24)
+  watched = game.say("teach well; done; sleep; watch well")
+  expect watched.contains("7. They lower a garlanded goat") and watched.contains("smells of goat")
+  expect game.say("repair 7") == does_harm
+
+  dropped = game.say("drop 7")
+  expect dropped.contains("never again to lower a goat") and not dropped.contains("smells of goat")
+}
+
+test "a harm at its plain size is called a harm, until the chance is spent" {
+  var game = Game(6)
+  expect game.say("teach channel; done; sleep; watch channel")
+    .contains("6. They drop a stone in the channel for each of the dead.")
+  expect game.say("repair 6") == does_harm
+  expect game.say("drop 6").contains("It works.")
+  expect game.say("repair 6") == refusals.message(:second_chance)
+}
+
 test "a lesson can't use what has run out" {
   var game = Game(2)
   _ = game.say("teach fish; sing 3 out with the red; warn 5; done; sleep")
