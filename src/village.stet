@@ -148,6 +148,12 @@ pub fn Village.tend(edit self, index: Size, step_index: Size, remedy: Remedy) {
     succeeds and is_really_done(@customs[index].steps[step_index].act)
   }
 
+  // A repair never stops a ceremony from working, and never brings back or keeps up a harm.
+  claim if remedy == :repair and does_its_job(before) { does_its_job(@customs[index]) }
+  claim if remedy == :repair and succeeds {
+    @customs[index].steps[step_index].act.action.effect is not :spoils(_)
+  }
+
   // A step that's still performed can always be explained, or stopped.
   claim if before.tended_in < @year
       and before.steps[step_index].act.scale != :lost

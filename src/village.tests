@@ -149,6 +149,46 @@ test "there is one chance for each ceremony on each visit" {
   village.tend(1, 0, :drop)
 }
 
+// A village a century after its lesson, whose ceremony has taken up the incident on this scale.
+// The incident's step is the last.
+fn after_incident(incident: Incident, scale: Scale) -> Village {
+  craft = incident.craft else :fish
+  var village = taught(craft, 1)
+  village.year = 100
+  village.customs[0].adopt(incident, village.chronicle.size)
+  village.record(50, :befell(incident, craft))
+  village.customs[0].steps[5].act.scale = scale
+  village
+}
+
+// The fish in the sea, the stones, the goat, the blessed water, the torches and the Holy Rag.
+const harmful: List<Incident> = [:lost_boat, :drowning, :dry_summer, :priest, :wedding, :relic]
+
+test "an incident's step can be repaired just if it has slipped and does no harm" {
+  incident = each(Incident.all)
+  scale = each(Scale.all)
+  var village = after_incident(incident, scale)
+  var answer = "accepted"
+  village.tend(0, 5, :repair) catch refusal { answer = refusals.message(refusal) }
+
+  expect answer == match (harmful.has(incident), scale) {
+    (true, :lost) => "That step did nothing but harm, and is better left lost."
+    (true, _) =>
+      "That step does harm, and a repair would not cure it. Type drop and its number to stop it."
+    (false, :plain) => "That step has not slipped, so there is nothing to repair."
+    (false, _) => "accepted"
+  }
+
+  expect (village.customs[0].tended_in == 100) == (answer == "accepted")
+}
+
+test "any other remedy can be given to a harmful step that's performed, and spends the chance" {
+  var village = after_incident(each(harmful), each(Scale.all.filter(scale => scale != :lost)))
+  reason = Reason { manner: each(Manner.all), words: "it fouls things" }
+  village.tend(0, 5, each(Remedy.drop, :tell(reason)))
+  expect village.tend(0, 5, :repair) fails :second_chance
+}
+
 test "reformers come for an overgrown ceremony, and the chronicle has each ban" {
   var village = taught(:well, each(0..10))
   for _ in 0..30 { village.pass_century() }
