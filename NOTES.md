@@ -1,9 +1,7 @@
 # Notes
 
 ## Open questions about the spec
-- **What should repairing a harmful step do?** Here it's a repair like any other: it has the goat
-  lowered into the well at its plain size, and spends the chance. Only `drop` ends it at once. A repair
-  could stop the step instead, or be refused.
+None.
 
 ## Rules that must always hold
 1. Every step in a ceremony descends from a step that I taught, or from an event in the village's
@@ -14,6 +12,7 @@
    refused uses up neither.
 5. Watching and asking never change history. The same seed and the same accepted deeds give the same
    centuries, from one version of the game to the next.
+6. A repair never stops a ceremony from working, and never brings back or keeps up a harm.
 
 ## Other rules that a player would notice
 - A lesson starts from a craft that the game knows. The reasons, and any extra steps, can be in my own
@@ -42,6 +41,10 @@
 - A benefit is plain if it shows there and then, as gutting's does. The well's candle and the fog horn
   aren't plainly useful: their good is a disaster that doesn't happen, which nobody sees.
 - A benefit is plain only while there is one, so a step that's taught with a useless material can wither.
+- Six steps are harmful: the fish lowered back into the sea, the stones in the channel, the goat in the
+  well, the blessed water on the seed, the torches on the cliffs and the Holy Rag. A repair of one is
+  refused. I'm told to drop it if it's performed at any size, and otherwise that it's better left lost,
+  unless my chance is already spent. I can explain, sing, warn about or drop one like any other step.
 - People who understand that a step does harm may give it up.
 - Reformers may ban a lavish step in an overgrown ceremony, unless it's understood or plainly useful.
 - A ceremony takes up no new incident while it has four steps from earlier ones.

@@ -82,6 +82,11 @@ pub fn Custom.refusal_of(self, remedy: Remedy, index: Size, year: Int) -> Refusa
 
   act = @steps[index].act
   match remedy {
+    :repair if act.action.effect is :spoils(_) => if act.is_performed() {
+      :still_harmful
+    } else {
+      :better_left_lost
+    }
     :repair => if act.scale == :plain and act.has_fit_material() {
       :nothing_to_repair
     } else {

@@ -192,7 +192,7 @@ test "a remedy lands on the step with that number, and the numbers hold for the 
 
     act = before.steps[index].act
     is_allowed = if verb == "repair" {
-      act.scale != :plain or not act.has_fit_material()
+      act.action.effect is not :spoils(_) and (act.scale != :plain or not act.has_fit_material())
     } else {
       act.scale != :lost
     }
@@ -221,7 +221,7 @@ test "nobody vouches for a harmful step" {
     expect not game.say("explain {number}; ask {number}").contains("We do that because")
   } else {
     refused = game.say("repair {number}")
-    expect refused == refusals.message(:nothing_to_repair) and not refused.contains("should be")
+    expect refused == refusals.message(:still_harmful) and not refused.contains("should be")
   }
 }
 

@@ -16,6 +16,8 @@ pub type Refusal =
   | taught_today
   | second_chance
   | nothing_to_repair
+  | still_harmful
+  | better_left_lost
   | not_performed
   | second_song
   | second_warning
@@ -37,6 +39,8 @@ pub table message(refusal: Refusal) -> Str {
   :taught_today      => "You taught it only today. Give it a hundred years."
   :second_chance     => "The keepers have heard you out once, and will not again this century."
   :nothing_to_repair => "That step has not slipped, so there is nothing to repair."
+  :still_harmful     => "That step does harm, and a repair would not cure it. Type drop and its number to stop it."
+  :better_left_lost  => "That step did nothing but harm, and is better left lost."
   :not_performed     => "Nobody does that any more. Only a repair would bring it back."
   :second_song       => "They can only carry one song for each custom, and this one has its song."
   :second_warning    => "They can only dread one thing in each custom, and this one has its warning."

@@ -140,10 +140,11 @@ pub fn Village.tend(edit self, index: Size, step_index: Size, remedy: Remedy) {
   claim if succeeds { @customs[index].tended_in == @year }
   claim if fails { identical(self, old self) }
 
-  // The chance is a real one: a step that no longer counts can be made to count again.
+  // The chance is a real one: a harmless step that no longer counts can be made to count again.
   claim if remedy == :repair
       and before.taught_in < @year
       and before.tended_in < @year
+      and before.steps[step_index].act.action.effect is not :spoils(_)
       and not is_really_done(before.steps[step_index].act) {
     succeeds and is_really_done(@customs[index].steps[step_index].act)
   }

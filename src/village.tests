@@ -236,7 +236,11 @@ fn Village.tend_sensibly(edit self) {
     (not (step.act.action.effect is :meets(_) and step.has_decayed()), step.act.takes_effect())
   })
 
-  if worst is some(index) and steps[index].has_decayed() { @tend(0, index, :repair) }
+  if worst is some(index)
+      and steps[index].has_decayed()
+      and steps[index].act.action.effect is not :spoils(_) {
+    @tend(0, index, :repair)
+  }
 }
 
 // The percentage of five centuries in which the custom works, over many villages.
