@@ -201,6 +201,32 @@ test "a remedy lands on the step with that number, and the numbers hold for the 
   }
 }
 
+test "a step that's lost, taken up again and lost again between visits can be traced and repaired" {
+  var game = Game(39)
+  expect game.say("teach beacon; done" + "; sleep".repeat(5) + "; watch beacon")
+    .contains("1. They black out the whole village")
+  expect game.say("sleep; watch beacon")
+    .contains("1. (They no longer bar every shutter, and sit in the dark.) 2. They glance")
+  expect game.say("trace 1").ends_with("572 Reformers banned it as a vanity.")
+
+  repaired = game.say("repair 1")
+  expect repaired.contains("show them how to bar every shutter")
+  expect not repaired.contains("a dozen lights")
+}
+
+test "a step that's lost twice between visits is listed in its place, for one visit" {
+  var game = Game(2511)
+  expect game.say("teach fish; done; sleep; sleep; sleep; watch fish")
+    .contains("1. They raise a wooden finger ninety feet long")
+  expect game.say("sleep; watch fish").contains(
+    "1. (They no longer point sternly at the sky.) 2. (They no longer wait until somebody sneezes.) 3. They arrive walking backward."
+  )
+
+  later = game.say("sleep; watch fish")
+  expect later.contains("1. They arrive walking backward. 2. They ring ninety bells")
+  expect not later.contains("at the sky") and not later.contains("sneezes")
+}
+
 // A game in which the player is watching them lower a goat into the well, and that step's number.
 fn watching_the_goat() -> (Game, Int) {
   for seed in 0..1000 {
