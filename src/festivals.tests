@@ -1,5 +1,7 @@
+import random
+import ./crafts { Action, Craft }
 import ./lessons { Lesson }
-import ./steps { Reason }
+import ./steps { Reason, Remedy }
 import ./acts
 
 fn village_with_fish() -> Village {
@@ -131,4 +133,49 @@ test "an incident's step opens the ceremony or ends it, and is listed once more 
   }
 
   expect missed > 0
+}
+
+// The player knows a step by what's done in it, whichever incident the chronicle puts it down to.
+test "a visit lists what's taught, performed or was performed on leaving, once and in its place" {
+  set_time_limit(120s)
+  var lost_twice = 0, revived_unseen = 0
+  for seed in 0..300 {
+    var village = Village(seed), rng = random.new(seed)
+    village.teach(Lesson(Craft.all[seed % 6], village.supplies))
+    var last_actions = List<Action>()
+    for _ in 0..200 {
+      left = copy village.customs[0]
+      village.pass_century()
+      custom = copy village.customs[0]
+      shown = program(village, custom)
+      actions = shown.map(index => custom.steps[index].act.action)
+      for step in left.steps + custom.steps {
+        action = step.act.action
+        is_due = step.origin is :lesson(..) or left.performs(action) or custom.performs(action)
+        expect actions.count(each => each == action) == if is_due { 1 } else { 0 }
+      }
+
+      // Steps that were listed on both visits are in the same order on both.
+      expect last_actions.filter(action => actions.has(action))
+        == actions.filter(action => last_actions.has(action))
+      last_actions = actions
+
+      for index, step in left.steps {
+        if custom.steps[index].origin == step.origin or custom.performs(step.act.action) {
+          continue
+        }
+
+        if step.act.is_performed() { lost_twice += 1 } else { revived_unseen += 1 }
+      }
+
+      // A step that's repaired or stopped just before the player leaves is judged as it was left.
+      if rng.below(4) == 0 {
+        remedy = [Remedy.repair, :drop][rng.below(2)]
+        village.tend(0, shown[rng.below(shown.size)], remedy) catch _ {}
+        expect program(village, village.customs[0]) == shown
+      }
+    }
+  }
+
+  expect lost_twice > 0 and revived_unseen > 0
 }

@@ -54,6 +54,20 @@ pub fn Game.answer(edit self, line: [u8]) -> Page {
       == old @village.year + if command == :sleep and old @draft is none { 100 } else { 0 }
   }
 
+  // A step that was performed when the player left is listed, just once, on the next visit.
+  claim if @village.year != old @village.year {
+    every index, left in old @village.customs {
+      if festivals.program(@village, @village.customs[index]) returns shown {
+        every position, step in left.steps {
+          if step.act.scale != :lost {
+            shown.count(listed => listed == position) == 1
+              and @village.customs[index].steps[position].act.action == step.act.action
+          }
+        }
+      }
+    }
+  }
+
   // What's taught is the lesson that was prepared, and what's tended is the ceremony last watched.
   claim before Village.teach(_, lesson) { old @draft == lesson }
   claim before Village.tend(village, index, _, _) {
