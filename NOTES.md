@@ -13,6 +13,8 @@ None.
 5. Watching and asking never change history. The same seed and the same accepted deeds give the same
    centuries, from one version of the game to the next.
 6. A repair never stops a ceremony from working, and never brings back or keeps up a harm.
+7. A step that was performed when I left is never missing from the list on my next visit. It's there
+   once, in its usual place, whatever befell it in between.
 
 ## Other rules that a player would notice
 - A lesson starts from a craft that the game knows. The reasons, and any extra steps, can be in my own
@@ -22,8 +24,11 @@ None.
   the one chance with it. A ceremony can't be explained or repaired on the day it's taught.
 - A step left out of a lesson can't be repaired into being. The craft has to be taught afresh.
 - A lost step that I taught is always listed, and so can be repaired. One that began with an incident is
-  listed only on the visit when it's first missed, if it was there on the visit before, or on the day
-  I stop it. It can't be repaired after that. A step's number doesn't change during a visit.
+  listed for one visit: the next after I left it being performed, or the one on which I stop it. It
+  can't be repaired after that. One that came and went while I was under isn't listed.
+- A step's number doesn't change during a visit.
+- If a lost step's incident comes again, the step returns to its old place, and its trace starts from
+  the new incident.
 - Typing `teach` or `watch` ends the watch of the ceremony before, even if the craft is misspelled or
   the order is refused. Step numbers are then refused until a lesson is open or a ceremony is watched.
 - My own words are repeated as I typed them, less any quotes around the whole and punctuation at the

@@ -15,6 +15,7 @@ pub data Custom {
   steps: List<Step>,
   good_years: Int = 0,
   namesake: Action? = none,  // The step that people call the ceremony after.
+  as_left: List<Act> = [],   // How each of its steps was done when the player last went under.
 }
 
 // `entry` is the lesson's place in the chronicle.
@@ -105,7 +106,13 @@ pub fn Custom.performs(self, action: Action) -> Bool {
   @steps.any(step => step.act.action == action and step.act.is_performed())
 }
 
-// Starts repeating the incident that's at `entry` in the chronicle.
+// Whether the step at `index` was performed when the player last went under.
+pub fn Custom.was_left_performing(self, index: Size) -> Bool {
+  @as_left.get(index) is some(act) and act.is_performed()
+}
+
+// Starts repeating the incident that's at `entry` in the chronicle. If the same incident left a
+// step that has been lost, the new one takes its place.
 pub fn Custom.adopt(edit self, incident: Incident, entry: Size) {
   claim keeps_plain_benefits(old self, self) and keeps_taught_steps(old self, self)
 

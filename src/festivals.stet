@@ -23,11 +23,26 @@ pub fn watch(edit page: Page, village: Village, custom: Custom) {
 }
 
 // The indexes of the steps that the player is shown, in the order of the ceremony. A lost step is
-// shown only if the player taught it, or could have seen it on the last visit.
+// shown only if the player taught it, left it being performed on the last visit, or stopped it
+// today.
 pub fn program(village: Village, custom: Custom) -> List<Size> {
+  claim every index, act in custom.as_left {
+    if index < custom.steps.size and act.scale != :lost {
+      result.count(listed => listed == index) == 1
+    }
+  }
+
   var shown = List<Size>()
   for index, step in custom.steps {
-    if step.act.is_performed() or step.origin is :lesson(..) or is_missed(village, step) {
+    invariant every listed in shown { listed < index }
+    invariant every earlier in 0..index {
+      if custom.was_left_performing(earlier) { shown.count(listed => listed == earlier) == 1 }
+    }
+
+    if step.act.is_performed()
+        or step.origin is :lesson(..)
+        or custom.was_left_performing(index)
+        or has_changed_today(village, step) {
       shown.push(index)
     }
   }
@@ -39,13 +54,10 @@ pub fn program(village: Village, custom: Custom) -> List<Size> {
   })
 }
 
-// Nothing happens to a step after it's lost, so its last change is its loss. One that the player
-// stopped today stays too, so that the numbers don't shift during a visit.
-fn is_missed(village: Village, lost: Step) -> Bool {
-  last_visit = village.year - 100
-  loss = lost.history.last() else return false
-  was_seen = village.chronicle[lost.origin.entry()].year < last_visit
-  loss.year == village.year or (was_seen and loss.year > last_visit)
+// A step that the player stopped today stays listed, so that the numbers don't shift during a
+// visit.
+fn has_changed_today(village: Village, step: Step) -> Bool {
+  step.history.last()?.year == village.year
 }
 
 pub fn title(village: Village, custom: Custom) -> Text {

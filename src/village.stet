@@ -44,6 +44,12 @@ pub type Village {
     every step in custom.steps { is_fully_traced(step, @chronicle) }
   }
 
+  // Whatever befalls a step that the player left, its place in the custom is for that same action.
+  claim every custom in @customs {
+    custom.as_left.size <= custom.steps.size
+      and every index, act in custom.as_left { custom.steps[index].act.action == act.action }
+  }
+
   // Nothing is taught or tended ahead of time, and a craft has just one custom.
   claim every custom in @customs { custom.taught_in <= custom.tended_in <= @year }
   claim every index, custom in @customs {
@@ -212,6 +218,10 @@ pub fn Village.pass_century(edit self) {
   claim @year == old @year + 100
   claim all_keep_plain_benefits(old @customs, @customs)
 
+  claim every index, custom in old @customs {
+    @customs[index].as_left == custom.steps.map(step => step.act)
+  }
+
   // The next visit has its lesson, and its chance with every ceremony.
   claim every custom in @customs { custom.taught_in < @year and custom.tended_in < @year }
 
@@ -222,6 +232,8 @@ pub fn Village.pass_century(edit self) {
   claim if has_good_run(old @customs, @customs, 100) {
     @households >= min(old @households + 10, 32)
   }
+
+  for edit custom in @customs { custom.as_left = custom.acts() }
 
   for decade in 0..10 {
     invariant every index, custom in old @customs {
