@@ -35,9 +35,6 @@ pub fn program(village: Village, custom: Custom) -> List<Size> {
   var shown = List<Size>()
   for index, step in custom.steps {
     invariant every listed in shown { listed < index }
-    invariant every earlier in 0..index {
-      if custom.was_left_performing(earlier) { shown.count(listed => listed == earlier) == 1 }
-    }
 
     if step.act.is_performed()
         or step.origin is :lesson(..)

@@ -218,6 +218,7 @@ pub fn Village.pass_century(edit self) {
   claim @year == old @year + 100
   claim all_keep_plain_benefits(old @customs, @customs)
 
+  // Each custom notes how the player left it.
   claim every index, custom in old @customs {
     @customs[index].as_left == custom.steps.map(step => step.act)
   }
@@ -240,6 +241,7 @@ pub fn Village.pass_century(edit self) {
       custom.good_years <= @customs[index].good_years
     }
 
+    // Good years are never taken back, so a century with none had none in any of its decades.
     invariant if has_no_new_good_years(old @customs, @customs) {
       @households <= max(old @households, 12)
     }
