@@ -1,7 +1,8 @@
 # Notes
 
 ## Open questions about the spec
-None.
+- Is a game's file that has been deleted or moved away "changed"? For now it isn't: there's nothing
+  there to destroy, so the next deed or `save` writes the file afresh.
 
 ## Rules that must always hold
 1. Every step in a ceremony descends from a step that I taught, or from an event in the village's
@@ -15,11 +16,18 @@ None.
 6. A repair never stops a ceremony from working, and never brings back or keeps up a harm.
 7. A step that was performed when I left is never missing from the list on my next visit. It's there
    once, in its usual place, whatever befell it in between.
+8. A resumed game goes on exactly as if I had never left, so leaving never wins me a second lesson, a
+   second chance or different luck.
+9. However the game is stopped, even if it's killed, its file still opens, with every deed whose reply
+   I saw, unless it told me that it couldn't save.
+10. Saving never destroys a file that isn't this game's, or what another game has saved.
+11. A save opens in every later version. A file that's cut short, damaged or not a save is refused and
+    left alone, and never opens as some other history.
 
 ## Other rules that a player would notice
 - A lesson starts from a craft that the game knows. The reasons, and any extra steps, can be in my own
   words, which the game repeats but doesn't interpret.
-- For now, the game has no ending and isn't saved.
+- For now, the game has no ending.
 - A visit needn't have a lesson. A craft can be taught afresh, which replaces its ceremony and spends
   the one chance with it. A ceremony can't be explained or repaired on the day it's taught.
 - A step left out of a lesson can't be repaired into being. The craft has to be taught afresh.
@@ -55,3 +63,17 @@ None.
 - A ceremony takes up no new incident while it has four steps from earlier ones.
 - The village grows toward 12 households, plus 20 for each custom that works.
 - The end of the input is the same as `quit`. A lesson that wasn't finished with `done` is not taught.
+- A deed is a lesson taught, an accepted use of a chance or a sleep. Only a deed or `save` writes the
+  file, and a game that's never saved writes nothing.
+- FILE is one word, and may be any path. Its punctuation is kept, and its folder has to exist.
+- `save` works at any time, costs nothing, and leaves a watch or an unfinished lesson open. Neither of
+  those is in the file.
+- `save` refuses a name that exists, unless it leads to this game's file, as ./isle does to isle. A hard
+  link counts as another file. After a refused or failed `save`, the game keeps the file that it had.
+- A deed that can't be saved still happens, and its reply says so. The next deed or `save` tries again,
+  and `quit` doesn't.
+- A file that something else has changed can't be written, even if a second game did just the same
+  deed. Of two games with one file, the first to do a deed keeps it.
+- The farewell offers `--resume` only if the last deed was saved, and nothing has changed or removed
+  the file since. Otherwise it offers `--seed`.
+- `--resume` can't be given with `--seed`.
