@@ -2,6 +2,7 @@
 import ./annals
 import ./commands { Command }
 import ./crafts { Craft }
+import ./journals { Deed, Journal }
 import ./keepers
 import ./lessons { Lesson }
 import ./festivals
@@ -14,6 +15,7 @@ import ./village { Village }
 
 pub type Game {
   pub readonly village: Village,
+  pub readonly journal: Journal,
   pub readonly is_over: Bool = false,
   draft: Lesson? = none,    // The lesson that's being prepared.
   watching: Craft? = none,  // The ceremony that step numbers refer to, outside a lesson.
@@ -26,7 +28,12 @@ pub type Game {
     @village.seed == old @village.seed and (old @village).chronicle.is_prefix_of(@village.chronicle)
   }
 
-pub fn Game.new(seed: Int) -> Game { Game { village: Village(seed) } }
+pub fn Game.new(seed: Int) -> Game { Game { village: Village(seed), journal: Journal { seed } } }
+
+// The game as it stood after the journal's last deed, with no lesson open and no ceremony watched.
+pub fn Game.resumed(take journal: Journal) -> Game? {
+  Game { village: try journal.replayed(), journal }
+}
 
 pub fn Game.opening(self) -> Page {
   var page = Page()
@@ -185,7 +192,7 @@ fn Game.obey_on_shore(edit self, command: Command, edit page: Page) {
       annals.read_out(edit page, @village, if is_whole { 0 } else { @village.year - 100 })
     :sleep => {
       earlier_households = @village.households
-      @village.pass_century()
+      @carry_out(:sleep)
       scenes.arrival(edit page, @village, earlier_households)
     }
     :list_materials(_) | :use_material(..) | :invent(_) | :done | :cancel =>
@@ -219,7 +226,7 @@ fn Game.obey_at_ceremony(edit self, index: Size, command: Command, edit page: Pa
     else => fail Refusal.no_lesson_open
   }
 
-  @village.tend(index, step_index, remedy)
+  @carry_out(:tend(index, step_index, remedy))
   scenes.after_remedy(edit page, @village, @village.customs[index], step_index, remedy)
 }
 
@@ -234,7 +241,7 @@ fn Game.obey_in_lesson(edit self, draft: Lesson, command: Command, edit page: Pa
       scenes.materials_for(edit page, virtue, @village.supplies)
     }
     :done => {
-      @village.teach(draft)
+      @carry_out(:teach(draft))
       @draft = none
       index = @village.find(draft.craft) else panic("the craft has just been taught")
       scenes.after_lesson(edit page, @village, @village.customs[index])
@@ -249,6 +256,12 @@ fn Game.obey_in_lesson(edit self, draft: Lesson, command: Command, edit page: Pa
       @draft = changed
     }
   }
+}
+
+// Every change to the village has to come through here, or a resumed game would lack it.
+fn Game.carry_out(edit self, take deed: Deed) {
+  journals.carry_out(deed, edit @village)
+  @journal.deeds.push(deed)
 }
 
 fn revised(take draft: Lesson, command: Command, supplies: Supplies) -> Lesson {

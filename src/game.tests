@@ -324,12 +324,12 @@ type Number = Int where 0 <= it <= 9
 
 // Each move is a few lines, so that generated games get past the first menu.
 type Move =
-  | lesson(Craft, revisions: List<(Deed, Number)>)
-  | tend(Craft, Deed, Number)
+  | lesson(Craft, revisions: List<(Order, Number)>)
+  | tend(Craft, Order, Number)
   | sleep
   | noise(Text)
 
-table Deed  | line: Str {
+table Order | line: Str {
   explain   | "explain #"
   sing      | "sing # héy hö, 100% of the way"
   warn      | "warn #"
@@ -339,16 +339,16 @@ table Deed  | line: Str {
   add       | "add # hops"
 }
 
-fn Deed.typed(self, number: Number) -> Text { @line.replace("#", "{number}") }
+fn Order.typed(self, number: Number) -> Text { @line.replace("#", "{number}") }
 
 fn Move.typed(self) -> List<Text> {
   match self {
     :lesson(craft, revisions) => {
       var lines: List<Text> = ["teach {craft.name}"]
-      for (deed, number) in revisions { lines.push(deed.typed(number)) }
+      for (order, number) in revisions { lines.push(order.typed(number)) }
       lines + ["done", "cancel", "sleep"]
     }
-    :tend(craft, deed, number) => ["watch {craft.name}", deed.typed(number)]
+    :tend(craft, order, number) => ["watch {craft.name}", order.typed(number)]
     :sleep => ["sleep"]
     :noise(text) => [text]
   }
@@ -457,7 +457,7 @@ test "the chronicle agrees with a village that has every custom, and is tended o
     for craft in Craft.all {
       _ = game.say("watch {craft.name}")
       for _ in 0..2 {
-        _ = game.say(Deed.all[rng.below(5)].typed(rng.between(1, 9)))
+        _ = game.say(Order.all[rng.below(5)].typed(rng.between(1, 9)))
       }
     }
 
@@ -489,4 +489,46 @@ test "a repair doesn't change what the ceremony is called that day" {
     and watched.contains("hill of powdered pearl")
   expect game.say("repair 4").contains("It works.")
   expect game.say("watch fish").starts_with("THE WEDDING OF THE HERRING")
+}
+
+test "only an accepted deed goes in the journal" {
+  var game = Game(2)
+  _ = game.say("look; done; teach well; cancel; teach fish; sing 3; warn 5; sleep")
+  expect game.journal == Journal { seed: 2 }
+
+  _ = game.say("done; watch fish; drop 1; sleep; watch fish; ask 1; repair 1; repair 4; drop 1")
+  expect game.journal.deeds is [:teach(_), :sleep, :tend(0, 3, :repair)]
+}
+
+test "a player who leaves after every move meets the same history as one who stays" (
+  seed: Int,
+  moves: List<Move>,
+) {
+  set_time_limit(120s)
+  var staying = Game(seed)
+  _ = staying.say("teach fish; done; sleep; teach beacon; done; sleep")
+  var leaving = copy staying
+  for move in moves {
+    for line in move.typed() {
+      _ = staying.answer(line)
+      _ = leaving.answer(line)
+    }
+
+    (staying.draft, staying.watching) = (none, none)
+    leaving = Game.resumed(leaving.journal) else panic("every deed was accepted once")
+    expect leaving.village.customs == staying.village.customs and leaving.journal == staying.journal
+  }
+
+  expect leaving.look_around() == staying.look_around()
+  expect leaving.say("sleep; chronicle all") == staying.say("sleep; chronicle all")
+}
+
+test "leaving wins no second lesson and no second chance" {
+  var left = Game(2)
+  _ = left.say("teach fish; done; sleep; teach well; done; watch fish; drop 1")
+  var game = Game.resumed(left.journal) else panic("every deed was accepted once")
+  expect game.say("ask 1") == refusals.message(:not_watching)
+  expect game.say("teach grain") == refusals.message(:second_lesson)
+  expect game.say("watch fish; drop 2") == refusals.message(:second_chance)
+  expect game.say("watch well; drop 2") == refusals.message(:taught_today)
 }

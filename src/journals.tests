@@ -1,0 +1,17 @@
+import ./materials { Supplies }
+
+test "a journal with a deed that couldn't have been done gives no village" {
+  fish = Deed.teach(Lesson(:fish, Supplies()))
+  well = Deed.teach(Lesson(:well, Supplies()))
+  possible: List<Deed> = [fish, :sleep, :tend(0, 1, :drop), well]
+  expect Journal { seed: 1, deeds: possible }.replayed()?.year == 100
+
+  impossible: List<Deed> = each(
+    [fish, well],
+    [:tend(0, 1, :drop)],
+    [fish, :tend(0, 1, :drop)],
+    [fish, :sleep, :tend(0, 99, :drop)],
+    [fish, :sleep, :tend(0, 1, :drop), :tend(0, 0, :drop)],
+  )
+  expect Journal { seed: 1, deeds: impossible + [:sleep] }.replayed() is none
+}
