@@ -1,5 +1,6 @@
 // All that the player has done to a village. That and the seed are enough to bring it back, since
 // the same seed and deeds always give the same centuries.
+import bytes { Bytes }
 import ./lessons { Lesson }
 import ./refusals { Refusal }
 import ./steps { Remedy }
@@ -9,6 +10,16 @@ import ./village { Village }
 pub type Deed = teach(Lesson) | tend(index: Size, step_index: Size, remedy: Remedy) | sleep
 
 pub data Journal { seed: Int, deeds: List<Deed> = [] }
+pub Journal is Bytes { is_saved = true }
+
+// All the words in the deed, run together.
+pub fn Deed.words(self) -> Text {
+  match self {
+    :teach(lesson) => lesson.steps.map(step => step.own_words + step.reason.words).join("")
+    :tend(_, _, :tell(reason)) => reason.words
+    :tend(..) | :sleep => ""
+  }
+}
 
 // Playing and replaying both come through here.
 pub fn carry_out(deed: Deed, edit village: Village) {
