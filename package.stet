@@ -1,5 +1,6 @@
 stet 55 sha384:26ddffcae810c9e652173bd82c143449b901fbec22662ef3d37be99e9c436ea6b13803723d2f2c6d0cbd96cded67af8a
 
-// The game may access no files, hosts or programs.
+// The player may save in any file that they name. The game may access no hosts or programs.
 limits src/main.stet
-  nobody may use files
+  may edit anything
+  only src/save_files may use files, system.any_path

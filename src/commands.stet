@@ -17,6 +17,7 @@ pub type Command =
   | trace(number: Int)
   | chronicle(is_whole: Bool)
   | sleep
+  | save(file: Text?)
   | quit
   | give_reason(number: Int, manner: Manner, words: Text)
   | repair(number: Int)
@@ -63,6 +64,7 @@ pub fn parse(line: [u8]) -> Command? {
     "done" => alone(:done, rest)
     "cancel" => alone(:cancel, rest)
     "sleep" => alone(:sleep, rest)
+    "save" => save(rest)
     "quit" => alone(:quit, rest)
     else => fail Refusal.unknown_command
   }
@@ -82,6 +84,11 @@ fn tidied(line: [u8]) -> Text {
 fn alone(take command: Command, rest: Str) -> Command {
   if not rest.is_empty() { fail Refusal.unknown_command }
   command
+}
+
+fn save(name: Str) -> Command {
+  if name.has(' ') { fail Refusal.no_file_named }
+  if name.is_empty() { :save(none) } else { :save(name) }
 }
 
 // Takes "salting fish" as well as "fish".

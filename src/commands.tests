@@ -72,3 +72,9 @@ test "a material goes by any words that name only it" {
 test "nothing unsafe to print gets through" (line: List<u8>) {
   expect not tidied(line).char_list().any(char => char.is_unsafe_to_print())
 }
+
+test "a file's name is one word, just as it was typed" {
+  expect parse(" SAVE  ../Émile's.Isle. ") == :save("../Émile's.Isle.")
+  expect parse("save") == :save(none)
+  expect parse("save the village") fails :no_file_named
+}

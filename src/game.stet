@@ -122,6 +122,7 @@ fn Game.obey(edit self, command: Command, edit page: Page) {
   claim if only_looks(command) or fails { identical(@village, old @village) }
 
   if command == :help { return scenes.help(edit page) }
+  if command is :save(_) { return }  // The sitting answers that, since it has the file.
   if command == :quit {
     @is_over = true
     return scenes.farewell(edit page, @village)
@@ -161,6 +162,7 @@ spec fn only_looks(command: Command) -> Bool {
     | :trace(_)
     | :chronicle(_)
     | :list_materials(_)
+    | :save(_)
 }
 
 fn Game.obey_on_shore(edit self, command: Command, edit page: Page) {

@@ -1,9 +1,9 @@
-// Reads the player's lines and prints the game's. This is the only module that uses ports.
+// Reads the player's lines and prints the game's.
 import cli
 import io
 import system
-import ./game { Game }
 import ./page { Page }
+import ./sittings { Sitting }
 
 // Teach shore dwellers a routine, and return each century to see what ceremony it has become.
 data Options {
@@ -19,12 +19,12 @@ fn show(page: Page) {
 
 fn main() -> u8 {
   options = cli.read<Options>("hundred-years") catch e { return cli.report(e) }
-  var game = Game(options.seed else Random.below(1_000_000))
-  show(game.opening())
+  var sitting = Sitting(options.seed else Random.below(1_000_000))
+  show(sitting.game.opening())
 
-  while not game.is_over {
+  while not sitting.game.is_over {
     line = io.read_stdin_line(system.no_limit) catch e { return io.report(1, "hundred-years: {e}") }
-    show(if line is some(typed) { game.answer(typed) } else { game.answer("quit") })
+    show(if line is some(typed) { sitting.answer(typed) } else { sitting.answer("quit") })
   }
 
   0

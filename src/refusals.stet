@@ -23,6 +23,7 @@ pub type Refusal =
   | second_warning
   | needs_no_material
   | scarce_material
+  | no_file_named
 
 pub table message(refusal: Refusal) -> Str {
   :unknown_command   => "Nobody knows what you mean. Type help for the commands."
@@ -46,6 +47,7 @@ pub table message(refusal: Refusal) -> Str {
   :second_warning    => "They can only dread one thing in each custom, and this one has its warning."
   :needs_no_material => "That step takes no material."
   :scarce_material   => "There is none of that to be had this century."
+  :no_file_named     => "Save where? Try something like: save village."
 }
 
 // Why a custom can't have two reasons that are told in this manner, if it can't.

@@ -4,7 +4,7 @@ import system
 import ./saves
 
 pub type SaveFile {
-  name: Text,
+  pub readonly name: Text,
   contents: List<u8>,  // What this game last wrote there, or resumed from.
 }
 

@@ -168,6 +168,18 @@ fn reaction(step: Step) -> Str {
   "sees the point, and promises to tell the children."
 }
 
+pub fn saved(edit page: Page, file: Str) {
+  page.paragraph("Saved in {file}. From now on, all that you do is saved there as you do it.")
+}
+
+pub fn name_taken(edit page: Page, file: Str) {
+  page.paragraph("There is already something called {file}. Choose another name.")
+}
+
+pub fn could_not_save(edit page: Page, file: Str) {
+  page.paragraph("Could not save in {file}. Type save and a new name.")
+}
+
 pub fn farewell(edit page: Page, village: Village) {
   page.heading("What you leave behind")
   page.item(
@@ -197,6 +209,11 @@ pub fn help(edit page: Page) {
   entry(edit page, "watch CRAFT", "See what a lesson has become, and whether it works.")
   entry(edit page, "chronicle [all]", "Hear what happened in the last century, or in all of them.")
   entry(edit page, "sleep", "Go under for a hundred years.")
+  entry(
+    edit page,
+    "save [FILE]",
+    "Keep this game in a file from now on. Come back to it with --resume FILE.",
+  )
   entry(edit page, "quit", "End the game, and see what you leave behind.")
 
   page.paragraph("In a lesson, where N is a step's number:")

@@ -1,0 +1,112 @@
+import io
+import system { FakeDisk }
+import ./journals { Journal }
+
+with Fs, Disk, FileInfo, FileControl = FakeDisk.new()
+
+// Types the lines, and returns the last reply as one line.
+fn Sitting.say(edit self, lines: Str) -> Text {
+  var reply = ""
+  for line in lines.split(';') {
+    reply = @answer(line).lines.join(" ").words().list().join(" ")
+  }
+
+  reply
+}
+
+fn journal_in(path: Path) -> Journal { saves.decode(io.read(path)) else panic("it's a save") }
+
+const saved_in_isle = "Saved in isle. From now on, all that you do is saved there as you do it."
+const could_not_save_in_isle = "Could not save in isle. Type save and a new name."
+
+test "a game that's never saved writes nothing" {
+  var sitting = Sitting(2)
+  expect sitting.say(each("save", "save the village"))
+    == "Save where? Try something like: save village."
+  _ = sitting.say("teach fish; done; sleep; watch fish; drop 1; quit")
+  expect Fs.changes_tried == 0
+}
+
+test "each deed is saved silently, and nothing else touches the file" {
+  var sitting = Sitting(2), unsaved = Sitting(2)
+  expect sitting.say("save isle") == saved_in_isle
+
+  deeds = ["done", "sleep", "repair 4"]
+  lines = "teach fish;sing 3;warn 5;done;drop 1;sleep;watch fish;repair 1;repair 4;drop 2;look;"
+    + "ask 1;chronicle;teach well;add hop;cancel;help;dance;;save a b;sleep"
+  for line in lines.split(';') {
+    changes = Fs.changes_tried
+    expect sitting.say(line) == unsaved.say(line)
+    expect (Fs.changes_tried > changes) == deeds.has(line)
+    expect journal_in("isle") == unsaved.game.journal
+  }
+}
+
+test "saving leaves a lesson or a watch open, and costs nothing" {
+  var sitting = Sitting(2)
+  expect sitting.say("teach fish; add hop; save isle") == saved_in_isle
+  expect journal_in("isle") == Journal { seed: 2 }
+  expect sitting.say("done; watch fish").contains("6. They hop.")
+
+  _ = sitting.say("sleep; watch fish; " + each("save", "save isle", "save new", "save a b"))
+  expect sitting.say("drop 1").contains("You tell them never again")
+}
+
+test "a new name carries on in the new file, and leaves the old one as it stands" {
+  var sitting = Sitting(2)
+  expect sitting.say("save isle; sleep; save OtherIsle").starts_with("Saved in OtherIsle.")
+  expect sitting.say("sleep; save").starts_with("Saved in OtherIsle.")
+  expect sitting.say("save isle") == "There is already something called isle. Choose another name."
+  _ = sitting.say("sleep")
+  expect journal_in("isle").deeds.size == 1 and journal_in("OtherIsle").deeds.size == 3
+}
+
+test "this game's file isn't refused under another spelling" {
+  var sitting = Sitting(2)
+  expect sitting.say("save isle; save ./isle").starts_with("Saved in ./isle.")
+  _ = sitting.say("sleep")
+  expect journal_in("isle").deeds == [:sleep]
+}
+
+test "after a refused or failed save, the game keeps the file that it had, if any" {
+  io.save("notes.txt", "Buy salt.\n")
+  (line, reply) = each(
+    ("save notes.txt", "There is already something called notes.txt. Choose another name."),
+    ("save nowhere/dark", "Could not save in nowhere/dark. Type save and a new name."),
+  )
+  var sitting = Sitting(39)
+  expect sitting.say(line) == reply and sitting.say("save").starts_with("Save where?")
+  expect sitting.say("save dark; {line}") == reply
+  _ = sitting.say("sleep")
+  expect journal_in("dark").deeds == [:sleep]
+  expect io.list_names(".") == ["dark", "notes.txt"] and io.read_text("notes.txt") == "Buy salt.\n"
+}
+
+test "a deed that can't be saved still happens, and the next one tries again" {
+  var sitting = Sitting(2)
+  _ = sitting.say("save isle")
+  room = replace(edit Fs.free_bytes, 0)
+  reply = sitting.say("sleep")
+  expect reply.contains("THE YEAR 100") and reply.ends_with("help] {could_not_save_in_isle}")
+  expect sitting.say("save") == could_not_save_in_isle
+
+  Fs.free_bytes = room
+  expect sitting.say("look").ends_with("help]") and journal_in("isle").deeds.is_empty()
+  expect sitting.say("sleep").ends_with("help]") and journal_in("isle").deeds.size == 2
+}
+
+test "a game whose file has been changed leaves it alone, and can go on in another" {
+  var sitting = Sitting(2)
+  _ = sitting.say("save isle")
+  io.save("isle", "Buy salt.\n")
+  expect sitting.say(each("sleep", "save", "save isle")).ends_with(could_not_save_in_isle)
+  expect sitting.say("save other; sleep").ends_with("help]")
+  expect journal_in("other") == sitting.game.journal and io.read_text("isle") == "Buy salt.\n"
+}
+
+test "help has save above quit" {
+  var sitting = Sitting(1)
+  expect sitting.say("help").contains(
+    "save [FILE] Keep this game in a file from now on. Come back to it with --resume FILE. quit End"
+  )
+}
