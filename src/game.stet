@@ -41,6 +41,12 @@ pub fn Game.opening(self) -> Page {
   page
 }
 
+pub fn Game.reopening(self) -> Page {
+  var page = Page()
+  scenes.reopening(edit page, @village)
+  page
+}
+
 pub fn Game.answer(edit self, line: [u8]) -> Page {
   // Only a deed changes anything in the village, even its dice. Preparing a lesson isn't one.
   claim if commands.parse(line) returns some(command) {

@@ -1,5 +1,5 @@
 // These tests run the real main on a simulated machine.
-import server/scenarios { run_command }
+import server/scenarios { read_file_bytes, run_command, write_file }
 
 test "a lesson, a century and a ceremony" with scenarios {
   scenarios.run(main, autostart: false, () => {
@@ -32,5 +32,99 @@ test "a bad seed is refused" with scenarios {
   scenarios.run(main, autostart: false, () => {
     played = run_command("--seed fish")
     expect played.exit_code == 2 and played.stdout == ""
+  })
+}
+
+// Runs a game that has to end well, and returns all that it printed as one line.
+fn play(arguments: Str, lines: Str) -> Text {
+  played = run_command(arguments, input: lines.replace("; ", "\n"))
+  expect played.exit_code == 0 and played.stderr == ""
+  played.stdout.words().list().join(" ")
+}
+
+test "one village over four evenings, and two histories" with scenarios {
+  scenarios.run(main, autostart: false, () => {
+    first = play(
+      "--seed 2",
+      "teach fish; sing 3 out with the red; warn 5; done; save isle; sleep; watch fish; repair 4; teach well; add bow to the Gulls; quit",
+    )
+    expect first.ends_with("To come back to this day, start with --resume isle.")
+
+    second = play(
+      "--resume isle",
+      "done; trace 4; watch fish; explain 4; trace 4; teach well; add bow to the Gulls; done",
+    )
+    expect second.starts_with(
+      "THE YEAR 100 You take up the day where you left it. You count 27 chimneys in Skerryhithe. You can watch: fish The Wedding of the Herring. You can teach:"
+    )
+    expect second.contains("and you have not begun one. Watch a ceremony first.")
+    expect second.contains(`They sing: "Out with the red." 4. They rub the fish with kelp ash.`)
+    expect second.contains("The keepers have heard you out once")
+
+    third = play(
+      "--resume isle",
+      "teach grain; sleep; save the village; save OtherIsle; watch well; save; drop 1; sleep; save isle",
+    )
+    expect third.contains("There is time for only one lesson on each visit.")
+    expect third.contains("Save where? Try something like: save village. Saved in OtherIsle.")
+    expect third.contains("as you do it. You tell them never again to point sternly at the sky.")
+    expect third.contains("already something called isle. Choose another name.")
+    expect third.contains("35 households in the year 300")
+      and third.ends_with("--resume OtherIsle.")
+
+    fourth = play("--resume isle", "watch well; chronicle all")
+    expect fourth.starts_with(
+      "THE YEAR 200 You take up the day where you left it. You count 52 chimneys in Skerryhithe. You still have your one chance with: fish, well. You can watch:"
+    )
+    expect fourth.contains("1. They point sternly at the sky.")
+    expect fourth.contains("7. They bow to the Gulls.") and fourth.ends_with("--resume isle.")
+  })
+}
+
+test "a step that's listed for one visit keeps its number in a resumed game" with scenarios {
+  scenarios.run(main, autostart: false, () => {
+    _ = play("--seed 39", "teach beacon; save dark; done; save nowhere/dark" + "; sleep".repeat(6))
+    resumed = play("--resume dark", "watch beacon; repair 1")
+    expect resumed.contains("1. (They no longer bar every shutter, and sit in the dark.)")
+    expect resumed.contains("9. (They no longer eat one raw limpet each, in silence.)")
+    expect resumed.contains("show them how to bar every shutter")
+  })
+}
+
+test "a game that's saved before any deed can be resumed, whatever its name" with scenarios {
+  scenarios.run(main, autostart: false, () => {
+    name = each("isle", "-", "-x", "--seed", "Île.", "/tmp/isle")
+    expect play("--seed 2", "save {name}").ends_with("--resume {name}.")
+    expect play("--resume {name}", "").starts_with(
+      "THE YEAR 0 You take up the day where you left it. You count 12 chimneys in Skerryhithe. You can teach:"
+    )
+  })
+}
+
+test "a file that can't be resumed is named, and left alone" with scenarios {
+  scenarios.run(main, autostart: false, () => {
+    _ = play("--seed 2", "teach fish; done; sleep; save isle")
+    saved = read_file_bytes("isle") else panic("it was saved")
+    write_file("notes.txt", "Buy salt.\n")
+    write_file("empty", "")
+    write_file("short", saved[..saved.size - 1])
+    write_file("damaged", saved.replace("rot", "rat"))
+    write_file("folder/isle", saved)
+
+    name = each("missing", "notes.txt", "empty", "short", "damaged", "folder")
+    before = read_file_bytes(name)
+    refused = run_command("--resume {name}", input: "sleep\n")
+    expect refused.exit_code == 1 and refused.stdout == ""
+    expect refused.stderr.lines().size == 1 and refused.stderr.contains(name)
+    expect read_file_bytes(name) == before
+  })
+}
+
+test "--resume and --seed together are a usage error" with scenarios {
+  scenarios.run(main, autostart: false, () => {
+    _ = play("--seed 39", "save dark")
+    refused = run_command("--resume dark --seed 39", input: "sleep\n")
+    expect refused.exit_code == 2 and refused.stdout == ""
+    expect refused.stderr.contains("--resume") and refused.stderr.contains("--seed")
   })
 }

@@ -5,7 +5,7 @@ import ./saves
 
 pub type SaveFile {
   pub readonly name: Text,
-  contents: List<u8>,  // What this game last wrote there, or resumed from.
+  pub readonly contents: List<u8>,  // What this game last wrote there, or resumed from.
 }
 
 // Fails with `exists` if anything has that name.
@@ -16,6 +16,12 @@ pub fn SaveFile.create(name: Str, take contents: List<u8>) -> SaveFile {
   if io.exists(path) { fail io.error(path, :exists) }
   io.save_new(path, contents)
   SaveFile { name, contents }
+}
+
+pub data NotASave {}
+
+pub fn SaveFile.open(name: Str) -> SaveFile {
+  SaveFile { name, contents: read_save(path_of(name)) else fail NotASave {} }
 }
 
 // Writes the whole file or none of it. Fails with `changed` if it holds anything but what this game
@@ -41,6 +47,8 @@ pub fn SaveFile.replace(edit self, take contents: List<u8>) {
 pub fn SaveFile.is_called(self, name: Str) -> Bool {
   name == @name or ((io.real_path(path_of(name)) == io.real_path(path_of(@name))) catch _ { false })
 }
+
+pub fn SaveFile.is_unchanged(self) -> Bool { holds(path_of(@name), @contents) }
 
 // False if that can't be found out.
 fn holds(path: Path, contents: [u8]) -> Bool {

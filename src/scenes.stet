@@ -1,4 +1,5 @@
 // The parts of a visit that happen outside any ceremony.
+import printf
 import ./crafts { Craft }
 import ./customs { Custom }
 import ./festivals
@@ -21,7 +22,7 @@ pub fn opening(edit page: Page, village: Village) {
 // `earlier_households` is how many there were on the last visit.
 pub fn arrival(edit page: Page, village: Village, earlier_households: Int) {
   page.paragraph("You row home, and the sea closes over your roof.")
-  page.heading("The year {village.year.with_commas()}")
+  year_heading(edit page, village)
   change = if village.households > earlier_households {
     "up from {earlier_households}"
   } else if village.households < earlier_households {
@@ -34,6 +35,27 @@ pub fn arrival(edit page: Page, village: Village, earlier_households: Int) {
     "The island rises, streaming. You count {village.households} chimneys in {names.village(village.seed)}, {change}."
   )
   shore(edit page, village)
+}
+
+// What a resumed game begins with.
+pub fn reopening(edit page: Page, village: Village) {
+  year_heading(edit page, village)
+  page.paragraph(
+    "You take up the day where you left it. You count {village.households} chimneys in {names.village(village.seed)}."
+  )
+
+  untended = village.customs
+    .filter(custom => custom.tended_in != village.year)
+    .map(custom => custom.craft.name)
+  if not untended.is_empty() {
+    page.paragraph("You still have your one chance with: {untended.join(", ")}.")
+  }
+
+  shore(edit page, village)
+}
+
+fn year_heading(edit page: Page, village: Village) {
+  page.heading("The year {village.year.with_commas()}")
 }
 
 pub fn shore(edit page: Page, village: Village) {
@@ -169,16 +191,21 @@ fn reaction(step: Step) -> Str {
 }
 
 pub fn saved(edit page: Page, file: Str) {
-  page.paragraph("Saved in {file}. From now on, all that you do is saved there as you do it.")
+  page.paragraph(
+    "Saved in {shown(file)}. From now on, all that you do is saved there as you do it."
+  )
 }
 
 pub fn name_taken(edit page: Page, file: Str) {
-  page.paragraph("There is already something called {file}. Choose another name.")
+  page.paragraph("There is already something called {shown(file)}. Choose another name.")
 }
 
 pub fn could_not_save(edit page: Page, file: Str) {
-  page.paragraph("Could not save in {file}. Type save and a new name.")
+  page.paragraph("Could not save in {shown(file)}. Type save and a new name.")
 }
+
+// A name from the command line could otherwise steer the terminal.
+fn shown(file: Str) -> Text { printf.replace_control_chars(file) }
 
 pub fn farewell(edit page: Page, village: Village) {
   page.heading("What you leave behind")
@@ -188,8 +215,16 @@ pub fn farewell(edit page: Page, village: Village) {
   )
   page.gap()
   for custom in village.customs { page.item(label(custom.craft), legacy(village, custom)) }
+}
+
+// The farewell's last paragraph. `file` is the one that has this very day, if any does.
+pub fn way_back(edit page: Page, village: Village, file: Text?) {
   page.paragraph(
-    "The island goes down. To meet these people again, start with --seed {village.seed}."
+    if file is some(name) {
+      "The island goes down. To come back to this day, start with --resume {shown(name)}."
+    } else {
+      "The island goes down. To meet these people again, start with --seed {village.seed}."
+    }
   )
 }
 

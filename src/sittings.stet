@@ -3,13 +3,24 @@ import ./commands
 import ./game { Game }
 import ./page { Page }
 import ./refusals
-import ./save_files { SaveFile }
+import ./save_files { NotASave, SaveFile }
 import ./saves
 import ./scenes
 
-pub type Sitting { pub readonly game: Game, file: SaveFile? = none }
+pub type Sitting {
+  pub readonly game: Game,
+  file: SaveFile? = none,
+  saved_deeds: Size = 0,  // How many of the game's deeds are in the file.
+}
 
 pub fn Sitting.new(seed: Int) -> Sitting { Sitting { game: Game(seed) } }
+
+pub fn Sitting.resume(name: Str) -> Sitting {
+  file = SaveFile.open(name)
+  journal = saves.decode(file.contents) else fail NotASave {}
+  game = Game.resumed(journal) else fail NotASave {}
+  Sitting { saved_deeds: game.journal.deeds.size, game, file }
+}
 
 // A deed is saved before its reply is returned.
 pub fn Sitting.answer(edit self, line: [u8]) -> Page {
@@ -20,12 +31,23 @@ pub fn Sitting.answer(edit self, line: [u8]) -> Page {
   // The game has already answered a line that can't be understood.
   command = commands.parse(line) catch _ { none }
   if command is some(:save(name)) { @save(name, edit page) }
+  if @game.is_over { scenes.way_back(edit page, @game.village, @file_to_resume()) }
   page
+}
+
+// The game's file, if it would open on this very day.
+fn Sitting.file_to_resume(self) -> Text? {
+  file = try @file
+  if @saved_deeds == @game.journal.deeds.size and file.is_unchanged() { file.name } else { none }
 }
 
 fn Sitting.save_deed(edit self, edit page: Page) {
   edit file = @file else return
-  file.replace(saves.encode(@game.journal)) catch _ { scenes.could_not_save(edit page, file.name) }
+  file.replace(saves.encode(@game.journal)) catch _ {
+    return scenes.could_not_save(edit page, file.name)
+  }
+
+  @saved_deeds = @game.journal.deeds.size
 }
 
 fn Sitting.save(edit self, asked: Text?, edit page: Page) {
@@ -40,5 +62,6 @@ fn Sitting.save(edit self, asked: Text?, edit page: Page) {
     }
   }
 
+  @saved_deeds = @game.journal.deeds.size
   scenes.saved(edit page, name)
 }

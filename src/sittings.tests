@@ -110,3 +110,55 @@ test "help has save above quit" {
     "save [FILE] Keep this game in a file from now on. Come back to it with --resume FILE. quit End"
   )
 }
+
+const by_file = "The island goes down. To come back to this day, start with --resume isle."
+const by_seed = "The island goes down. To meet these people again, start with --seed 2."
+
+test "the farewell offers the file just if it has the last deed" {
+  var sitting = Sitting(2)
+  _ = sitting.say("save isle; sleep")
+  Fs.denied = ["isle"]
+  (lines, farewell) = each(("look", by_file), ("save", by_file), ("sleep", by_seed))
+  _ = sitting.say(lines)
+  Fs.denied = []
+  expect sitting.say("quit").ends_with(farewell)
+}
+
+test "the farewell offers the file again once a save has worked" {
+  var sitting = Sitting(2)
+  _ = sitting.say("save isle")
+  Fs.denied = ["isle"]
+  expect sitting.say("sleep").ends_with(could_not_save_in_isle)
+  Fs.denied = []
+  expect sitting.say(each("save", "sleep") + "; quit").ends_with(by_file)
+}
+
+test "the farewell doesn't offer a file that has since been changed or removed" {
+  var sitting = Sitting(2)
+  _ = sitting.say("save isle; sleep")
+  if each(true, false) { io.remove("isle") } else { io.save("isle", "Buy salt.") }
+  expect sitting.say("quit").ends_with(by_seed)
+}
+
+test "of two games with one file, the first to do a deed keeps it" {
+  var first = Sitting(2)
+  _ = first.say("teach fish; done; save isle")
+  var second = Sitting.resume("isle")
+  expect second.say("look; save") == saved_in_isle
+  expect first.say("sleep").ends_with("help]")
+  expect second.say("sleep").ends_with(could_not_save_in_isle)
+  expect second.say(each("look", "sleep", "save") + "; quit").ends_with(by_seed)
+  expect first.say("sleep; quit").ends_with(by_file) and journal_in("isle") == first.game.journal
+}
+
+test "a resumed game lists the chances that are left, in the order of the shore" {
+  var sitting = Sitting(2)
+  _ = sitting.say("save isle; teach well; done; sleep; teach fish; done; sleep")
+  (lines, chances) = each(
+    ("look", "You still have your one chance with: well, fish."),
+    ("teach grain; done; watch well; explain 2", "You still have your one chance with: fish."),
+    ("teach fish; done; watch well; explain 2", "You can watch:"),
+  )
+  _ = sitting.say(lines)
+  expect Sitting.resume("isle").game.reopening().lines[5] == chances
+}
