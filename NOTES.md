@@ -74,6 +74,7 @@
   and `quit` doesn't.
 - A file that something else has changed can't be written, even if a second game did just the same
   deed. Of two games with one file, the first to do a deed keeps it.
+- A save fails if another game has been in the middle of writing the same file for five seconds.
 - The farewell offers `--resume` only if the last deed was saved, and nothing has changed or removed
   the file since. Otherwise it offers `--seed`.
 - `--resume` can't be given with `--seed`.

@@ -1,5 +1,8 @@
 // These tests run the real main on a simulated machine.
-import server/scenarios { read_file_bytes, run_command, write_file }
+import sim
+import server/scenarios { becomes_true, read_file_bytes, run_command, start_command, write_file }
+import ./journals { Deed }
+import ./saves
 
 test "a lesson, a century and a ceremony" with scenarios {
   scenarios.run(main, autostart: false, () => {
@@ -126,5 +129,76 @@ test "--resume and --seed together are a usage error" with scenarios {
     refused = run_command("--resume dark --seed 39", input: "sleep\n")
     expect refused.exit_code == 2 and refused.stdout == ""
     expect refused.stderr.contains("--resume") and refused.stderr.contains("--seed")
+  })
+}
+
+fn deeds_in(name: Str) -> List<Deed> {
+  saved = read_file_bytes(name) else panic("the file is there")
+  (saves.decode(saved) else panic("the file is a whole save")).deeds
+}
+
+// Types each line once the one before has been answered, and returns the replies that were seen.
+fn replies_to(arguments: Str, lines: [Text]) -> List<Text> {
+  game = start_command(arguments)
+  var replies = List<Text>()
+  _ = becomes_true(1m, () => game.stdout() != "" or game.exit_code() is not none)
+  for line in lines {
+    seen = game.stdout().size
+    game.type_text("{line}\n")
+    _ = becomes_true(1m, () => game.stdout().size > seen or game.exit_code() is not none)
+    if game.stdout().size == seen { break }
+    replies.push(game.stdout()[seen..])
+  }
+
+  game.close_input()
+  _ = game.wait_for_exit(1m)
+  replies
+}
+
+test "however a game is stopped, its file opens with every deed that was answered" with scenarios {
+  scenarios.run(main, autostart: false, () => {
+    _ = play("--seed 2", "teach fish; done; save isle")
+    replies = simulate(() => replies_to("--resume isle", ["sleep", "sleep"]))
+    answered = replies.find_last_where(reply => not reply.contains("Could not save")) else -1
+
+    // One more may have been saved, whose reply was never seen.
+    sleeps = deeds_in("isle").size - 1
+    expect answered + 1 <= sleeps <= min(replies.size + 1, 2)
+    expect play("--resume isle", "sleep").ends_with("--resume isle.")
+    expect deeds_in("isle").size == sleeps + 2
+  })
+}
+
+test "however a first save is stopped, it leaves a whole file or none" with scenarios {
+  scenarios.run(main, autostart: false, () => {
+    replies = simulate(() => replies_to("--seed 2", ["sleep", "save isle"]))
+    if replies.any(reply => reply.contains("Saved in")) or read_file_bytes("isle") is not none {
+      expect deeds_in("isle") == [:sleep]
+    }
+  })
+}
+
+test "when two games write one file at once, one is saved and the other is told" with scenarios {
+  scenarios.run(main, autostart: false, () => {
+    _ = play("--seed 2", "save isle")
+    (arguments, last_line, name) =
+      each(("--resume isle", "", "isle"), ("--seed 2", "save new", "new"))
+    operation = each(1..=60)
+    (first, second) = sim.pause_at_file_operation(
+      operation,
+      1m,
+      () => play(arguments, "sleep; {last_line}"),
+      _ => play(arguments, "teach fish; done; {last_line}"),
+    )
+
+    if operation == 60 { expect second is none }  // So no operation was left out.
+    other = second else return
+
+    // If one resumed after the other had saved, the file has both deeds. Otherwise one was refused.
+    is_saved =
+      [first, other].map(game => not game.contains("Could not") and not game.contains("already"))
+    deeds = deeds_in(name)
+    expect is_saved.has(true)
+    expect is_saved == [deeds.has(:sleep), deeds.any(deed => deed is :teach(_))]
   })
 }

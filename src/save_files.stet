@@ -3,6 +3,9 @@ import io
 import system
 import ./saves
 
+// How long to wait while another game writes the same file. It may have been suspended halfway.
+const patience = 5s
+
 pub type SaveFile {
   pub readonly name: Text,
   pub readonly contents: List<u8>,  // What this game last wrote there, or resumed from.
@@ -14,7 +17,7 @@ pub fn SaveFile.create(name: Str, take contents: List<u8>) -> SaveFile {
 
   // A name that's taken should be refused as such, even in a folder that can't be written.
   if io.exists(path) { fail io.error(path, :exists) }
-  io.save_new(path, contents)
+  io.save_new(path, contents, wait: patience)
   SaveFile { name, contents }
 }
 
@@ -29,7 +32,7 @@ pub fn SaveFile.open(name: Str) -> SaveFile {
 pub fn SaveFile.replace(edit self, take contents: List<u8>) {
   path = path_of(@name)
   var was_ours = false
-  io.update(path, max_bytes: max(@contents.size, contents.size), found => {
+  io.update(path, max_bytes: max(@contents.size, contents.size), wait: patience, found => {
     was_ours = found is none or found == @contents
     if not was_ours { fail io.error(path, :changed) }
     copy contents
