@@ -2,7 +2,7 @@
 import ./annals
 import ./commands { Command }
 import ./crafts { Craft }
-import ./journals { Deed, Journal }
+import ./journals { Deed, Journal, outcome }
 import ./keepers
 import ./lessons { Lesson }
 import ./festivals
@@ -23,6 +23,9 @@ pub type Game {
   // Step numbers refer to just one list at a time.
   claim @draft is none or @watching is none
 
+  // The journal accounts for everything in the village, even its dice.
+  claim identical(outcome(@journal.seed, @journal.deeds), @village)
+
   // No line takes anything back: the village is never swapped for another, or for an earlier one.
   claim every method {
     @village.seed == old @village.seed and (old @village).chronicle.is_prefix_of(@village.chronicle)
@@ -33,6 +36,12 @@ pub fn Game.new(seed: Int) -> Game { Game { village: Village(seed), journal: Jou
 // The game as it stood after the journal's last deed, with no lesson open and no ceremony watched.
 pub fn Game.resumed(take journal: Journal) -> Game? {
   Game { village: try journal.replayed(), journal }
+}
+
+// Any game comes back from its journal, just as it was but for an open lesson or a watch.
+pub proof fn comes_back_as_it_was(left: Game) {
+  claim Game.resumed(left.journal) is some(game)
+    and identical(game, Game { village: left.village, journal: left.journal })
 }
 
 pub fn Game.opening(self) -> Page {
@@ -52,6 +61,13 @@ pub fn Game.answer(edit self, line: [u8]) -> Page {
   claim if commands.parse(line) returns some(command) {
     is_deed(command, old @draft is not none) or identical(@village, old @village)
   }
+
+  // Only a deed goes in the journal, at its end.
+  claim @journal == old @journal
+    or (commands.parse(line) returns some(command)
+      and is_deed(command, old @draft is not none)
+      and @journal.deeds.size == old @journal.deeds.size + 1
+      and (old @journal).deeds.is_prefix_of(@journal.deeds))
 
   // Looking leaves a lesson that's being prepared alone too, and cancelling throws it away.
   claim if commands.parse(line) returns some(command) {
@@ -126,6 +142,14 @@ pub fn Game.answer(edit self, line: [u8]) -> Page {
 fn Game.obey(edit self, command: Command, edit page: Page) {
   // Watching and asking change nothing in the village, not even its dice. Nor does a refusal.
   claim if only_looks(command) or fails { identical(@village, old @village) }
+
+  // Only a deed changes the village or goes in the journal, at its end.
+  claim is_deed(command, old @draft is not none) or identical(@village, old @village)
+  claim @journal == old @journal
+    or (succeeds
+      and is_deed(command, old @draft is not none)
+      and @journal.deeds.size == old @journal.deeds.size + 1
+      and (old @journal).deeds.is_prefix_of(@journal.deeds))
 
   if command == :help { return scenes.help(edit page) }
   if command is :save(_) { return }  // The sitting answers that, since it has the file.

@@ -23,6 +23,11 @@ pub fn Deed.words(self) -> Text {
 
 // Playing and replaying both come through here.
 pub fn carry_out(deed: Deed, edit village: Village) {
+  claim if succeeds { identical(after(old village, deed), village) }
+  claim if fails {
+    after(old village, deed) is none and identical(village, old village)
+  }
+
   match deed {
     :teach(lesson) => village.teach(lesson)
     :tend(index, step_index, remedy) => {
@@ -38,10 +43,45 @@ pub fn carry_out(deed: Deed, edit village: Village) {
 
 // Returns none if the village refuses one of the deeds.
 pub fn Journal.replayed(self) -> Village? {
+  claim identical(result, outcome(@seed, @deeds))
+
   var village = Village(@seed)
-  for deed in @deeds {
-    carry_out(deed, edit village) catch _ { return none }
+  for done, deed in @deeds {
+    invariant identical(outcome(@seed, @deeds[..done]), village)
+
+    prove @deeds[..done + 1][..done] == @deeds[..done]
+    carry_out(deed, edit village) catch _ {
+      proof refusal_is_final(@seed, @deeds, done + 1)
+      return none
+    }
   }
 
   village
+}
+
+// The one village that a seed and its deeds lead to, if they could all be done.
+pub spec fn outcome(seed: Int, deeds: [Deed]) -> Village? {
+  last = deeds.last() else return Village(seed)
+  after(try outcome(seed, deeds[..deeds.size - 1]), last)
+}
+
+// What a deed means. Only claims use this, and it shares no code with `carry_out`, which it checks.
+fn after(take village: Village, deed: Deed) -> Village? {
+  match deed {
+    :teach(lesson) => village.teach(lesson) catch _ { return none }
+    :tend(index, step_index, remedy) => {
+      _ = try (try village.customs.get(index)).steps.get(step_index)
+      village.tend(index, step_index, remedy) catch _ { return none }
+    }
+    :sleep => village.pass_century()
+  }
+
+  village
+}
+
+proof fn refusal_is_final(seed: Int, deeds: [Deed], count: Int) {
+  require 0 <= count <= deeds.size and outcome(seed, deeds[..count]) is none
+  claim outcome(seed, deeds) is none
+
+  if count < deeds.size { refusal_is_final(seed, deeds[..deeds.size - 1], count) }
 }

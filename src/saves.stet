@@ -11,6 +11,11 @@ pub fn encode(journal: Journal) -> List<u8> {
   saved
 }
 
+// A save never reads back as some other journal.
+pub proof fn reads_back(journal: Journal) {
+  claim if decode(encode(journal)) is some(found) { found == journal }
+}
+
 // Returns none for anything but a whole save.
 pub fn decode(saved: [u8]) -> Journal? {
   checksum = try saved.be32(saved.size - 4)

@@ -24,6 +24,19 @@ pub fn Sitting.resume(name: Str) -> Sitting {
 
 // A deed is saved before its reply is returned.
 pub fn Sitting.answer(edit self, line: [u8]) -> Page {
+  // Nothing is written but for a deed or a `save`, and nothing before the first `save`.
+  claim never uses files except [files.read, SaveFile.create, SaveFile.replace]
+  claim if SaveFile.create called or SaveFile.replace called {
+    (old @file is not none and @game.journal != old @game.journal)
+      or commands.parse(line) returns some(:save(_))
+  }
+
+  // A deed is written, or else the player is told.
+  claim if old @file is not none and @game.journal != old @game.journal {
+    (any SaveFile.replace(_, contents) returned _ { contents == saves.encode(@game.journal) })
+      or scenes.could_not_save called
+  }
+
   earlier_deeds = @game.journal.deeds.size
   var page = @game.answer(line)
   if @game.journal.deeds.size > earlier_deeds { @save_deed(edit page) }
@@ -51,6 +64,18 @@ fn Sitting.save_deed(edit self, edit page: Page) {
 }
 
 fn Sitting.save(edit self, asked: Text?, edit page: Page) {
+  // Saving costs nothing, and leaves a lesson or a watch open.
+  claim identical(@game, old @game)
+
+  // The player is only told that the game is saved once it is.
+  claim before scenes.saved(_, _) {
+    (any SaveFile.replace(_, contents) returned _ { contents == saves.encode(old @game.journal) })
+      or any SaveFile.create(_, contents) returned _ { contents == saves.encode(old @game.journal) }
+  }
+
+  // Otherwise the game keeps the file that it had.
+  claim scenes.saved called or @file?.name == old @file?.name
+
   name = asked else @file?.name else return page.paragraph(refusals.message(:no_file_named))
   contents = saves.encode(@game.journal)
   if edit @file is some(file) and file.is_called(name) {
