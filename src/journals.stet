@@ -49,7 +49,6 @@ pub fn Journal.replayed(self) -> Village? {
   for done, deed in @deeds {
     invariant identical(outcome(@seed, @deeds[..done]), village)
 
-    prove @deeds[..done + 1][..done] == @deeds[..done]
     carry_out(deed, edit village) catch _ {
       proof refusal_is_final(@seed, @deeds, done + 1)
       return none
