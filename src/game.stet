@@ -151,6 +151,14 @@ fn Game.obey(edit self, command: Command, edit page: Page) {
       and @journal.deeds.size == old @journal.deeds.size + 1
       and (old @journal).deeds.is_prefix_of(@journal.deeds))
 
+  // When time passes, each custom notes how the player left it.
+  claim if @village.year != old @village.year {
+    @village.customs.size == (old @village).customs.size
+      and every index, left in old @village.customs {
+        @village.customs[index].as_left == left.steps.map(step => step.act)
+      }
+  }
+
   if command == :help { return scenes.help(edit page) }
   if command is :save(_) { return }  // The sitting answers that, since it has the file.
   if command == :quit {
