@@ -1,8 +1,7 @@
 # Notes
 
 ## Open questions about the spec
-- Is a game's file that has been deleted or moved away "changed"? For now it isn't: there's nothing
-  there to destroy, so the next deed or `save` writes the file afresh.
+None.
 
 ## Rules that must always hold
 1. Every step in a ceremony descends from a step that I taught, or from an event in the village's
@@ -23,6 +22,8 @@
 10. Saving never destroys a file that isn't this game's, or what another game has saved.
 11. A save opens in every later version. A file that's cut short, damaged or not a save is refused and
     left alone, and never opens as some other history.
+12. The village's history is the same whether I sleep through its centuries at once or one at a time.
+13. However long I sleep, I come up to just one lesson, and one chance with each ceremony.
 
 ## Other rules that a player would notice
 - A lesson starts from a craft that the game knows. The reasons, and any extra steps, can be in my own
@@ -35,6 +36,10 @@
   listed for one visit: the next after I left it being performed, or the one on which I stop it. It
   can't be repaired after that. One that came and went while I was under isn't listed.
 - A step's number doesn't change during a visit.
+- The centuries that I sleep through have no visits. So the chimneys, `chronicle` and the list of lost
+  steps all go by the day that I left, even in a resumed game.
+- The N of `sleep N` is digits alone, so "+3" and "3." are refused. A bad N is refused as such even in a
+  lesson. It changes nothing, and leaves a watch or the lesson open.
 - If a lost step's incident comes again, the step returns to its old place, and its trace starts from
   the new incident.
 - Typing `teach` or `watch` ends the watch of the ceremony before, even if the craft is misspelled or
@@ -63,8 +68,8 @@
 - A ceremony takes up no new incident while it has four steps from earlier ones.
 - The village grows toward 12 households, plus 20 for each custom that works.
 - The end of the input is the same as `quit`. A lesson that wasn't finished with `done` is not taught.
-- A deed is a lesson taught, an accepted use of a chance or a sleep. Only a deed or `save` writes the
-  file, and a game that's never saved writes nothing.
+- A deed is a lesson taught, an accepted use of a chance or a sleep of any length. Only a deed or `save`
+  writes the file, and a game that's never saved writes nothing.
 - FILE is one word, and may be any path. Its punctuation is kept, and its folder has to exist.
 - `save` works at any time, costs nothing, and leaves a watch or an unfinished lesson open. Neither of
   those is in the file.
@@ -74,6 +79,7 @@
   and `quit` doesn't.
 - A file that something else has changed can't be written, even if a second game did just the same
   deed. Of two games with one file, the first to do a deed keeps it.
+- If the game's file has been deleted or moved away, the next deed or `save` writes it afresh.
 - A save fails if another game has been in the middle of writing the same file for five seconds.
 - The farewell offers `--resume` only if the last deed was saved, and nothing has changed or removed
   the file since. Otherwise it offers `--seed`.
