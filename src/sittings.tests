@@ -104,6 +104,19 @@ test "a game whose file has been changed leaves it alone, and can go on in anoth
   expect journal_in("other") == sitting.game.journal and io.read_text("isle") == "Buy salt.\n"
 }
 
+test "a file that has been deleted or moved away is written afresh by the next deed or save" {
+  var sitting = Sitting(2)
+  _ = sitting.say("save isle; sleep")
+  is_moved = each(true, false)
+  if is_moved { io.rename("isle", "moved") } else { io.remove("isle") }
+  _ = sitting.say("look")
+  expect not io.exists("isle")
+
+  expect not sitting.say(each("sleep", "save", "save isle")).contains("Could not save")
+  expect journal_in("isle") == sitting.game.journal and sitting.say("quit").ends_with(by_file)
+  if is_moved { expect journal_in("moved").deeds == [:sleep] }
+}
+
 test "help has save above quit" {
   var sitting = Sitting(1)
   expect sitting.say("help").contains(
