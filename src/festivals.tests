@@ -179,3 +179,33 @@ test "a visit lists what's taught, performed or was performed on leaving, once a
 
   expect lost_twice > 0 and revived_unseen > 0
 }
+
+test "after a long sleep, the lost steps that are listed are those that the player left" {
+  centuries = each(2, 3, 10, 100)
+  var lost_early = 0, came_and_went = 0
+  for seed in 0..60 {
+    var village = Village(seed)
+    village.teach(Lesson(Craft.all[seed % 6], village.supplies))
+    for _ in 0..5 {
+      left = copy village.customs[0]
+      var nearly = copy village
+      for _ in 1..centuries { nearly.pass_century() }
+      village.pass_centuries(centuries)
+
+      custom = village.customs[0]
+      actions = program(village, custom).map(index => custom.steps[index].act.action)
+      for step in left.steps + custom.steps {
+        action = step.act.action
+        is_due = step.origin is :lesson(..) or left.performs(action) or custom.performs(action)
+        expect actions.count(each => each == action) == if is_due { 1 } else { 0 }
+
+        // These are the steps that a visit in the century before would have made a difference to.
+        if step.origin is :lesson(..) or custom.performs(action) { continue }
+        if is_due and not nearly.customs[0].performs(action) { lost_early += 1 }
+        if not is_due and nearly.customs[0].performs(action) { came_and_went += 1 }
+      }
+    }
+  }
+
+  expect lost_early > 0 and came_and_went > 0
+}

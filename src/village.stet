@@ -23,9 +23,13 @@ const years_between_repeats = 300  // The same incident doesn't happen again any
 const bare_households = 12  // How many the shore supports when no custom works.
 const households_per_custom = 20
 
+// How long the player can stay under.
+pub type Centuries = Int where 1 <= it <= 100
+
 pub type Village {
   pub readonly seed: Int,
   pub readonly year: Int = 0,
+  pub readonly last_visit: Int = 0,  // The year in which the player last went under.
   pub readonly households: Int = bare_households,
   pub readonly customs: List<Custom> = [],
   pub readonly chronicle: List<Entry> = [],
@@ -214,6 +218,17 @@ pub fn Village.tend(edit self, index: Size, step_index: Size, remedy: Remedy) {
   @record_verdict(index, @year, worked)
 }
 
+// Each century passes as if the player had come up before it and done nothing. They didn't come up,
+// though, so what's noted of their last visit is put back afterwards.
+pub fn Village.pass_centuries(edit self, centuries: Centuries) {
+  last_visit = @year
+  as_left = @customs.map(custom => custom.acts())
+  for _ in 0..centuries { @pass_century() }
+
+  @last_visit = last_visit
+  for index, edit custom in @customs { custom.as_left = as_left[index] }
+}
+
 pub fn Village.pass_century(edit self) {
   claim @year == old @year + 100
   claim all_keep_plain_benefits(old @customs, @customs)
@@ -234,6 +249,7 @@ pub fn Village.pass_century(edit self) {
     @households >= min(old @households + 10, 32)
   }
 
+  @last_visit = @year
   for edit custom in @customs { custom.as_left = custom.acts() }
 
   for decade in 0..10 {

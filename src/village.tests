@@ -405,3 +405,31 @@ test "a seed and its deeds give the centuries that they always have" {
   expect digest_of_centuries(false) == "3c2f08bd1a96ae73"
   expect digest_of_centuries(true) == "b8415217b5c7519f"
 }
+
+// Everything in the village but its dice, and its notes on the player's last visit.
+fn Village.has_same_history(self, other: Village) -> Bool {
+  (@year, @households) == (other.year, other.households)
+    and @chronicle == other.chronicle
+    and Material.all.all(material => @supplies.has(material) == other.supplies.has(material))
+    and @customs.map(custom => Custom { ..custom, as_left: [] })
+      == other.customs.map(custom => Custom { ..custom, as_left: [] })
+}
+
+test "history is the same whether its centuries pass at once or one at a time" (
+  seed: Int,
+  visits: [(Craft, Centuries); 3],
+) {
+  var at_once = Village(seed), one_by_one = Village(seed), rng = random.new(seed)
+  for (craft, centuries) in visits {
+    at_once.teach(Lesson(craft, at_once.supplies))
+    one_by_one.teach(Lesson(craft, one_by_one.supplies))
+    var same_rng = copy rng
+    at_once.tend_at_random(0, edit rng)
+    one_by_one.tend_at_random(0, edit same_rng)
+
+    left = copy at_once
+    at_once.pass_centuries(centuries)
+    for _ in 0..centuries { one_by_one.pass_century() }
+    expect at_once.has_same_history(one_by_one) and at_once.last_visit == left.year
+  }
+}
