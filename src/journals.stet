@@ -4,10 +4,15 @@ import bytes { Bytes }
 import ./lessons { Lesson }
 import ./refusals { Refusal }
 import ./steps { Remedy }
-import ./village { Village }
+import ./village { Centuries, Village }
 
 // `index` is a place in the village's customs, and `step_index` one in that custom's steps.
-pub type Deed = teach(Lesson) | tend(index: Size, step_index: Size, remedy: Remedy) | sleep
+// A long sleep isn't kept as a run of plain ones, which would have a visit between each two.
+pub type Deed =
+  | teach(Lesson)
+  | tend(index: Size, step_index: Size, remedy: Remedy)
+  | sleep
+  | long_sleep(Centuries)
 
 pub data Journal { seed: Int, deeds: List<Deed> = [] }
 pub Journal is Bytes { is_saved = true }
@@ -17,7 +22,7 @@ pub fn Deed.words(self) -> Text {
   match self {
     :teach(lesson) => lesson.steps.map(step => step.own_words + step.reason.words).join("")
     :tend(_, _, :tell(reason)) => reason.words
-    :tend(..) | :sleep => ""
+    :tend(..) | :sleep | :long_sleep(_) => ""
   }
 }
 
@@ -38,6 +43,7 @@ pub fn carry_out(deed: Deed, edit village: Village) {
       village.tend(index, step_index, remedy)
     }
     :sleep => village.pass_century()
+    :long_sleep(centuries) => village.pass_centuries(centuries)
   }
 }
 
@@ -73,6 +79,7 @@ fn after(take village: Village, deed: Deed) -> Village? {
       village.tend(index, step_index, remedy) catch _ { return none }
     }
     :sleep => village.pass_century()
+    :long_sleep(centuries) => village.pass_centuries(centuries)
   }
 
   village

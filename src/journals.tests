@@ -15,3 +15,15 @@ test "a journal with a deed that couldn't have been done gives no village" {
   )
   expect Journal { seed: 1, deeds: impossible + [:sleep] }.replayed() is none
 }
+
+test "a long sleep is replayed with no visit in the middle" {
+  visits: List<(List<Deed>, Int)> = [
+    ([:sleep, :sleep, :sleep, :sleep], 300),
+    ([:sleep, :long_sleep(3)], 100),
+    ([:long_sleep(3), :sleep], 300),
+    ([:long_sleep(4)], 0),
+  ]
+  (deeds, last_visit) = each(visits)
+  village = Journal { seed: 1, deeds }.replayed() else panic("a sleep is never refused")
+  expect (village.year, village.last_visit) == (400, last_visit)
+}

@@ -53,6 +53,23 @@ test "a forged save can't steer the terminal" {
   expect decode(encode(Journal { seed: 1, deeds: [deed] })) is none
 }
 
+test "a save can hold only a sleep that a player could take" {
+  journal = Journal { seed: 1, deeds: [:long_sleep(100)] }
+  saved = encode(journal)
+  expect decode(saved) == journal
+
+  // The length is written in the byte where these two differ.
+  shorter = bytes.encode(Journal { seed: 1, deeds: [:long_sleep(99)] })
+  var body = bytes.encode(journal)
+  at = List.filled_by(body.size, index => index).find_where(index => body[index] != shorter[index])
+    else panic("they differ")
+  centuries = each(99, 101)
+  body[at] = u8(body[at] + centuries - 100)
+  var forged = concat([header, body])
+  forged.put_be32(crc.crc32(0, forged))
+  expect (decode(forged) is none) == (centuries == 101)
+}
+
 // `played()`, as the first version that could save wrote it. Players have such files, so never
 // renew this one. If the format changes, add another.
 const first_save = """
