@@ -4,6 +4,7 @@ import ./crafts { Craft }
 import ./materials { Material }
 import ./refusals { Refusal }
 import ./steps { Manner }
+import ./village { Centuries }
 
 // A step's number is the one that's shown, and hasn't been checked. Empty words mean the usual
 // ones.
@@ -16,7 +17,7 @@ pub type Command =
   | ask(number: Int)
   | trace(number: Int)
   | chronicle(is_whole: Bool)
-  | sleep
+  | sleep(Centuries)
   | save(file: Text?)
   | quit
   | give_reason(number: Int, manner: Manner, words: Text)
@@ -63,7 +64,7 @@ pub fn parse(line: [u8]) -> Command? {
     "add" => invent(rest)
     "done" => alone(:done, rest)
     "cancel" => alone(:cancel, rest)
-    "sleep" => alone(:sleep, rest)
+    "sleep" => :sleep(if rest.is_empty() { 1 } else { centuries_in(rest) })
     "save" => save(rest)
     "quit" => alone(:quit, rest)
     else => fail Refusal.unknown_command
@@ -102,6 +103,12 @@ fn craft_in(text: Str) -> Craft {
 
 fn number_in(text: Str) -> Int {
   text.trim_chars(ending_marks).to_int() else fail Refusal.unknown_step
+}
+
+// This is stricter than a step's number, since a sleep can't be taken back and ".5" isn't 5.
+fn centuries_in(text: Str) -> Centuries {
+  number = text.parse_digits(10) else fail Refusal.unknown_centuries
+  Centuries.of(number) else fail Refusal.unknown_centuries
 }
 
 fn give_reason(manner: Manner, text: Str) -> Command {

@@ -14,6 +14,15 @@ test "what isn't understood is refused" {
   expect parse("watch paint dry") fails :unknown_craft
 }
 
+test "a sleep lasts from 1 to 100 centuries" {
+  expect parse("sleep") == :sleep(1) and parse(" SLEEP\t07 ") == :sleep(7)
+  for centuries in 1..=100 { expect parse("sleep {centuries}") == :sleep(centuries) }
+
+  rest = each("0", "101", "-1", "soon", "2 3", "3 centuries", "1.5", ".5", "3.", "+3", "1_0", "1e1")
+  expect parse("sleep {rest}") fails :unknown_centuries
+  expect parse("sleep 18446744073709551617") fails :unknown_centuries
+}
+
 test "the player's words are kept, without their wrapping" {
   expect parse("explain 2 Because Rot hides there.")
     == :give_reason(2, :explanation, "Rot hides there")

@@ -77,10 +77,11 @@ pub fn Game.answer(edit self, line: [u8]) -> Page {
   // A line that's blank, isn't understood or is refused changes neither.
   claim Game.obey returned _ or (identical(@village, old @village) and @draft == old @draft)
 
-  // Time passes only in sleep, a century at a time.
+  // Time passes only in sleep, and by just the centuries that were asked for.
   claim if commands.parse(line) returns some(command) {
     @village.year
-      == old @village.year + if command == :sleep and old @draft is none { 100 } else { 0 }
+      == old @village.year
+        + if command is :sleep(centuries) and old @draft is none { 100 * centuries } else { 0 }
   }
 
   // A step that was performed when the player left is listed, just once, on the next visit.
@@ -119,7 +120,7 @@ pub fn Game.answer(edit self, line: [u8]) -> Page {
   claim if commands.parse(line) returns some(command) and @watching is some(craft) {
     match command {
       :watch(asked) => craft == asked
-      :teach(_) | :sleep => false
+      :teach(_) | :sleep(_) => false
       else => old @watching == craft
     }
   }
@@ -177,7 +178,7 @@ spec fn is_deed(command: Command, is_in_lesson: Bool) -> Bool {
   if is_in_lesson {
     command == :done
   } else {
-    command is :sleep | :give_reason(..) | :repair(_) | :drop(_)
+    command is :sleep(_) | :give_reason(..) | :repair(_) | :drop(_)
   }
 }
 
@@ -207,7 +208,7 @@ fn Game.obey_on_shore(edit self, command: Command, edit page: Page) {
   proved require @draft is none
 
   // Even if this is refused, the next step number mustn't land on the ceremony before.
-  if command is :teach(_) | :watch(_) | :sleep { @watching = none }
+  if command is :teach(_) | :watch(_) | :sleep(_) { @watching = none }
 
   match command {
     :look => scenes.shore(edit page, @village)
@@ -229,10 +230,10 @@ fn Game.obey_on_shore(edit self, command: Command, edit page: Page) {
       @watching = craft
     }
     :chronicle(is_whole) =>
-      annals.read_out(edit page, @village, if is_whole { 0 } else { @village.year - 100 })
-    :sleep => {
+      annals.read_out(edit page, @village, if is_whole { 0 } else { @village.last_visit })
+    :sleep(centuries) => {
       earlier_households = @village.households
-      @carry_out(:sleep)
+      @carry_out(if centuries == 1 { :sleep } else { :long_sleep(centuries) })
       scenes.arrival(edit page, @village, earlier_households)
     }
     :list_materials(_) | :use_material(..) | :invent(_) | :done | :cancel =>

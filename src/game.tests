@@ -86,6 +86,75 @@ test "the chronicle covers the last century, or all of them" {
   expect game.say("chronicle all").contains("gave a lesson")
 }
 
+test "a long sleep has one arrival, and the chronicle has all that was slept through" {
+  var game = Game(11)
+  expect game.say("teach fish; sing 3 out with the red; done; sleep 3").starts_with(
+    "You row home, and the sea closes over your roof. THE YEAR 300 The island rises, streaming. You count 27 chimneys in Gullmouth, up from 12. You can watch: fish The Night of Bells."
+  )
+
+  watched = game.say("watch fish")
+  expect watched.contains("You taught it 300 years ago")
+  expect watched.contains("7. They duck a stranger in the harbor. It does not work.")
+
+  heard = game.say("chronicle")
+  expect heard.contains("reads: 0 The Islander gave a lesson in salting fish. 14 A storm broke")
+  expect heard.ends_with("297 The custom of salting fish ceased to do any good.")
+}
+
+test "the chimneys and the chronicle go by the last visit, however long ago it was" {
+  var game = Game(10)
+  expect game.say("teach well; done; sleep 1").contains("13 chimneys in Ternhaven, up from 12.")
+  expect game.say("sleep 2").contains("24 chimneys in Ternhaven, up from 13.")
+  expect game.say("chronicle").contains("and reads: 108 A goose")
+  expect game.say("sleep").contains("20 chimneys in Ternhaven, down from 24.")
+  expect game.say("chronicle").contains("and reads: 302 Jet beads")
+  expect game.say("chronicle all").contains("and reads: 0 The Islander gave a lesson")
+}
+
+test "a sleep that's refused changes nothing, and leaves a watch or a lesson open" {
+  var game = Game(20)
+  _ = game.say("teach grain; done; sleep; watch grain")
+  journal = copy game.journal
+  line = "sleep " + each("0", "101", "-1", "soon", "2 3")
+  how_many = "How many centuries? Give a number from 1 to 100."
+  expect game.say(line) == how_many
+  expect game.say("trace 1").contains("73 Isaut One-Oar would not let a cousin go in first.")
+
+  draft = game.say("teach fish")
+  expect game.say("sleep 3") == refusals.message(:lesson_open) and game.say(line) == how_many
+  expect game.say("look") == draft and game.journal == journal and game.village.year == 100
+}
+
+test "a long sleep ends a watch, and brings just one lesson and one chance" {
+  var game = Game(32)
+  expect game.say("sleep 100").contains("THE YEAR 10,000")
+  expect game.say("chronicle").contains("Nothing happened")
+  expect game.say("teach beacon; done; teach fish") == refusals.message(:second_lesson)
+  expect game.say("watch beacon; sleep 5").contains("THE YEAR 10,500")
+  expect game.say("repair 2") == refusals.message(:not_watching)
+  expect game.say("watch beacon; repair 2").contains("show them how to bar every shutter")
+  expect game.say("repair 3") == refusals.message(:second_chance)
+  expect game.say("teach fish; done").contains("It works.")
+  expect game.say("teach well") == refusals.message(:second_lesson)
+}
+
+test "a player who sleeps once hears the same history as one who comes up each century" (
+  seed: Int,
+  centuries: village.Centuries,
+) {
+  var at_once = Game(seed)
+  _ = at_once.say("teach fish; done; sleep; teach well; done; watch fish; explain 2")
+  var one_by_one = copy at_once
+  _ = at_once.say("sleep {centuries}")
+  _ = one_by_one.say("sleep;".repeat(centuries))
+  expect at_once.say("chronicle all") == one_by_one.say("chronicle all")
+
+  // A century later, nothing tells them apart.
+  expect at_once.say("teach grain; done; sleep") == one_by_one.say("teach grain; done; sleep")
+  expect at_once.village.customs == one_by_one.village.customs
+  expect at_once.say("chronicle") == one_by_one.say("chronicle")
+}
+
 test "every step that's shown can be traced to the lesson or to an incident" (seed: Int) {
   var game = Game(seed)
   _ = game.say("teach fish; add hop; done; sleep; sleep; sleep; sleep; watch fish")
@@ -315,6 +384,9 @@ test "the chimneys are counted on each arrival" {
 test "help can be had anywhere, and a lesson's commands can't" {
   var game = Game(1)
   help = game.say("help")
+  expect help.contains(
+    "chronicle [all] Hear what happened since your last visit, or the whole history. sleep [N] Go under for a hundred years, or for N centuries. save"
+  )
   expect help.contains("teach CRAFT") and game.say("teach fish; ?") == help
   expect game.say("done; sleep; watch fish; " + each("use 4", "use 4 chalk", "add hop", "done"))
     == refusals.message(:no_lesson_open)
@@ -327,6 +399,7 @@ type Move =
   | lesson(Craft, revisions: List<(Order, Number)>)
   | tend(Craft, Order, Number)
   | sleep
+  | sleep_for(Number)
   | noise(Text)
 
 table Order | line: Str {
@@ -350,6 +423,7 @@ fn Move.typed(self) -> List<Text> {
     }
     :tend(craft, order, number) => ["watch {craft.name}", order.typed(number)]
     :sleep => ["sleep"]
+    :sleep_for(centuries) => ["sleep {centuries}"]
     :noise(text) => [text]
   }
 }

@@ -94,6 +94,19 @@ test "a step that's listed for one visit keeps its number in a resumed game" wit
   })
 }
 
+test "a game that's resumed after a long sleep remembers the visit before it" with scenarios {
+  scenarios.run(main, autostart: false, () => {
+    left = play("--seed 40", "save deep; teach channel; done; sleep 10")
+    expect left.contains("has done its job for 360 of its 1,000 years.")
+
+    resumed = play("--resume deep", "chronicle")
+    expect resumed.starts_with(
+      "THE YEAR 1,000 You take up the day where you left it. You count 12 chimneys in Skerrymouth. You still have your one chance with: channel."
+    )
+    expect resumed.contains("and reads: 0 The Islander gave a lesson in clearing the channel.")
+  })
+}
+
 test "a game that's saved before any deed can be resumed, whatever its name" with scenarios {
   scenarios.run(main, autostart: false, () => {
     name = each("isle", "-", "-x", "--seed", "Île.", "/tmp/isle")

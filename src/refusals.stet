@@ -6,6 +6,7 @@ pub type Refusal =
   | unknown_craft
   | unknown_step
   | unknown_material
+  | unknown_centuries
   | no_words
   | not_taught
   | not_watching
@@ -30,6 +31,7 @@ pub table message(refusal: Refusal) -> Str {
   :unknown_craft     => "Which craft? Type look for their names, and then something like: teach fish."
   :unknown_step      => "Which step? Give one of the numbers in the list."
   :unknown_material  => "Which material? Type use and the step's number to see what there is."
+  :unknown_centuries => "How many centuries? Give a number from 1 to 100."
   :no_words          => "Add what? Try something like: add bow to the gulls."
   :not_taught        => "You have never taught them that."
   :not_watching      => "Watch a ceremony first."

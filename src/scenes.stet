@@ -242,8 +242,12 @@ pub fn help(edit page: Page) {
   entry(edit page, "look", "See what you can watch and teach.")
   entry(edit page, "teach CRAFT", "Prepare the day's one lesson. End with done, or cancel.")
   entry(edit page, "watch CRAFT", "See what a lesson has become, and whether it works.")
-  entry(edit page, "chronicle [all]", "Hear what happened in the last century, or in all of them.")
-  entry(edit page, "sleep", "Go under for a hundred years.")
+  entry(
+    edit page,
+    "chronicle [all]",
+    "Hear what happened since your last visit, or the whole history.",
+  )
+  entry(edit page, "sleep [N]", "Go under for a hundred years, or for N centuries.")
   entry(
     edit page,
     "save [FILE]",

@@ -31,9 +31,9 @@ test "each deed is saved silently, and nothing else touches the file" {
   var sitting = Sitting(2), unsaved = Sitting(2)
   expect sitting.say("save isle") == saved_in_isle
 
-  deeds = ["done", "sleep", "repair 4"]
+  deeds = ["done", "sleep", "repair 4", "sleep 3"]
   lines = "teach fish;sing 3;warn 5;done;drop 1;sleep;watch fish;repair 1;repair 4;drop 2;look;"
-    + "ask 1;chronicle;teach well;add hop;cancel;help;dance;;save a b;sleep"
+    + "ask 1;chronicle;teach well;add hop;cancel;help;dance;;save a b;sleep;sleep 0;sleep 3"
   for line in lines.split(';') {
     changes = Fs.changes_tried
     expect sitting.say(line) == unsaved.say(line)
