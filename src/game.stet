@@ -84,6 +84,15 @@ pub fn Game.answer(edit self, line: [u8]) -> Page {
         + if command is :sleep(centuries) and old @draft is none { 100 * centuries } else { 0 }
   }
 
+  // `chronicle` reads from the day that the player last went under.
+  claim @village.last_visit
+    == if @village.year == old @village.year { old @village.last_visit } else { old @village.year }
+  claim before annals.read_out(_, village, since_year) {
+    if commands.parse(line) returns some(:chronicle(is_whole)) {
+      since_year == if is_whole { 0 } else { village.last_visit }
+    }
+  }
+
   // A step that was performed when the player left is listed, just once, on the next visit.
   claim if @village.year != old @village.year {
     every index, left in old @village.customs {
@@ -126,6 +135,7 @@ pub fn Game.answer(edit self, line: [u8]) -> Page {
   }
 
   claim if commands.parse(line) fails :unknown_craft { @watching is none }
+  claim if commands.parse(line) fails :unknown_centuries { @watching == old @watching }
   claim commands.parse(line) returns some(_) or @watching is none or @watching == old @watching
 
   var page = Page()

@@ -221,16 +221,60 @@ pub fn Village.tend(edit self, index: Size, step_index: Size, remedy: Remedy) {
 // Each century passes as if the player had come up before it and done nothing. They didn't come up,
 // though, so what's noted of their last visit is put back afterwards.
 pub fn Village.pass_centuries(edit self, centuries: Centuries) {
+  claim @year == old @year + 100 * centuries
+
+  // It's the very village that as many plain sleeps would give, even its dice, but for those notes.
+  claim is_same_but_for_last_visit(self, after_plain_sleeps(old self, centuries))
+
+  // They're of the day that the player left.
+  claim @last_visit == old @year
+  claim every index, custom in old @customs {
+    @customs[index].as_left == custom.steps.map(step => step.act)
+  }
+
+  // The next visit has its lesson, and its chance with every ceremony.
+  claim every custom in @customs { custom.taught_in < @year and custom.tended_in < @year }
+
   last_visit = @year
   as_left = @customs.map(custom => custom.acts())
-  for _ in 0..centuries { @pass_century() }
+  for passed in 0..centuries {
+    invariant identical(self, after_plain_sleeps(old self, passed))
+    invariant every index, left in old @customs {
+      left.steps.size <= @customs[index].steps.size and every position, step in left.steps {
+        @customs[index].steps[position].act.action == step.act.action
+      }
+    }
+
+    @pass_century()
+  }
 
   @last_visit = last_visit
   for index, edit custom in @customs { custom.as_left = as_left[index] }
 }
 
+spec fn after_plain_sleeps(village: Village, count: Int) -> Village {
+  if count <= 0 { village } else { after_plain_sleep(after_plain_sleeps(village, count - 1)) }
+}
+
+// Only claims use this. A spec function can't make a call that edits.
+fn after_plain_sleep(take village: Village) -> Village {
+  village.pass_century()
+  village
+}
+
+spec fn is_same_but_for_last_visit(a: Village, b: Village) -> Bool {
+  (a.seed, a.year, a.households) == (b.seed, b.year, b.households)
+    and a.chronicle == b.chronicle
+    and identical(a.supplies, b.supplies)
+    and identical(a.rng, b.rng)
+    and a.customs.size == b.customs.size
+    and every index, custom in a.customs {
+      custom == Custom { ..b.customs[index], as_left: custom.as_left }
+    }
+}
+
 pub fn Village.pass_century(edit self) {
-  claim @year == old @year + 100
+  claim @year == old @year + 100 and @last_visit == old @year
   claim all_keep_plain_benefits(old @customs, @customs)
 
   // Each custom notes how the player left it.
