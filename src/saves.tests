@@ -98,3 +98,24 @@ test "a save from the first version opens as the same history" {
   traces = [1, 2, 3, 4, 5, 6, 7].flat_map(number => game.answer("trace {number}").lines).join(" ")
   expect traces.contains("bow to Émile") and traces.contains("Slime is bad")
 }
+
+// Seed 39 after `teach beacon`, `done`, `sleep 5` and `sleep 7`, as the first version that had long
+// sleeps wrote it. Never renew this one either.
+const first_long_sleeps = """
+  T25jZSBFdmVyeSBIdW5kcmVkIFllYXJzCoL1g+nsY8G4CYJAWgGdwJs9pQSEAsQRuqab6sBg1UCCecY99sB/slgkYSBib2F0
+  IGNhbiBzdGVlciBmb3Igd2hhdCBpdCBjYW4gc2VlwG4D4ECCecY99sB/slgeYSB3ZWVrJ3Mgc29vdCBoYWx2ZXMgdGhlIGxp
+  Z2h0wA2T4ECCecY99sB/slg2dGhlIGNoYW5uZWwgbW92ZXMsIGFuZCBib2F0cyBnbyB3aGVyZSB0aGUgbGlnaHQgcG9pbnRz
+  wK5s4ECCecY99sB/slgqb25lIGxpZ2h0IGlzIGEgZ3VpZGUsIGFuZCB0d28gYXJlIGEgcmlkZGxlwGhG4ECCecY99sB/slgd
+  c291bmQgZ29lcyB3aGVyZSBsaWdodCBjYW5ub3TAmxzBlQ4FwZUOBxgnkHXejA==
+  """
+
+test "a save with long sleeps opens as the same history, with the same last visit" {
+  saved = codec.from_base64(first_long_sleeps.replace("\n", "")) else panic("it's base64")
+  var game = Game.resumed(decode(saved) else panic("it's a save")) else panic("it was played")
+  expect (game.village.year, game.village.customs[0].good_years) == (1200, 180)
+  expect game.answer("chronicle").lines[2].contains("515  Jory the Unready preached")
+
+  // This was performed in the year 500, and lost by 600.
+  expect game.answer("watch beacon").lines
+    .has("  1. (They no longer bar every shutter, and sit in the dark.)")
+}

@@ -35,3 +35,17 @@ wait $!
 } > moves
 "$PROGRAM" --seed 1 < moves > long
 grep -q 'households in the year 1,000,000' long
+
+# The same centuries in the longest sleeps that there are, with the same history.
+{
+  sed '/^teach wounds$/q' moves
+  printf 'done\nsleep 95\n'
+  yes 'sleep 100' | head -n 99
+  echo 'chronicle all'
+} > deep_moves
+"$PROGRAM" --seed 1 < deep_moves > deep
+from_chronicle() { sed -n '/brings out the chronicle/,$p' "$1"; }
+from_chronicle long > one_by_one
+from_chronicle deep > at_once
+test -s at_once
+cmp one_by_one at_once
