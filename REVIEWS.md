@@ -74,3 +74,58 @@ These follow the tickets or NOTES.md, or aren't covered by them, but could hurt 
   `save ~/isle` gets "Could not save", with no hint that `~` isn't understood.
 - **`chronicle` ignores any word but `all`.** So `chronicle all.` reads only from the last visit, and
   doesn't say so.
+
+## 2027-01-09, second review, at 9d9b706
+
+Two small bugs, both in the wording. Neither changes a village's history or loses a save. The code is
+the same as at the review above, so its three bugs still stand.
+
+### What I tried
+I looked where that review didn't, on the built program.
+- **Whether the tellings agree.** In 300 generated games I watched 9,644 ceremonies, and asked about and
+  traced all 82,661 steps. Each verdict and its symptoms followed from the printed steps. Each trace
+  added up to the step's size and material, and to what its keeper said. The chronicle agreed about
+  origins, bans, shortages and verdicts.
+- **Older versions.** 300 saves made by 13bdee0 resume as the same game. The same seeds and deeds give
+  what cfe4036 gave, and the same lessons and sleeps give the chronicle that f4360c5 did.
+- **Permissions and a failing disk.** Read-only and unreadable files, read-only and unlistable folders,
+  and a limit on file size. 1,115 runs with an I/O error, a full disk or a kill injected at one file
+  call after another. Once a game had said "Saved", its file always opened, with every answered deed
+  that hadn't got a "Could not save". A game that stalls while writing holds up a second for five
+  seconds, and none that uses another file. I didn't cut the power, but both syncs come before the reply.
+- **Typing.** Ctrl-C, Ctrl-D and a hang-up at a terminal, closed input, full output, other scripts,
+  bytes that aren't UTF-8, and ordinary ways of wording a reason, a step or a material.
+
+### Bugs, worst first
+
+**1. An explanation that begins "because of" is read back as nonsense.** With `--seed 2`, type
+`teach fish`, `done`, `sleep`, `watch fish`, `explain 4 because of the rot`, `trace 4`.
+- Right: my words whole, as in `The Islander told them: "Because of the rot."` NOTES.md says that they're
+  repeated as I typed them, and that a leading "because" isn't said twice. Here it isn't said at all.
+- Seen: `You tell them that of the rot.`, and in the trace for good, `The Islander told them: "Of the rot."`
+- The keeper of a harmful step does it too. With `--seed 24`, `teach well`, `done`, `sleep`, `watch well`,
+  `explain 7 because of the dung` and `ask 7` give `The Islander told us: 'of the dung'.`
+
+**2. The chronicle has the drowned and the newborn doing a grown villager's deeds.** Type `teach channel`,
+`done`, `sleep`, `teach fish`, `done`, `sleep`, `chronicle`.
+- Right: two different people, since the chronicle is the true record and not one of the keepers' myths.
+- Seen, with `--seed 18`: "111 Tam Eelwright drowned in the channel", and next, "111 A boat was lost with
+  all hands, and Tam Eelwright gave the crew's share of the catch back to the sea."
+- Seen, with `--seed 218`: "168 Tam Dryfoot was born in the middle of the work", and next, "168 A stranger
+  claimed to be the Islander, and ate for a month. Tam Dryfoot held him under to make sure."
+- Those lines give such a pair with 12 of the seeds from 0 to 399.
+
+### For the owner to decide
+- **`drop` in a lesson renumbers the steps after it.** NOTES.md says that a step's number doesn't change
+  during a visit. But `teach fish`, `drop 1`, `drop 3` leaves out the salting, where the first list's 3
+  was the rinsing. The list is printed again each time, but only `cancel` gets a step back. Should the
+  numbers stay, or is the rule only about ceremonies?
+- **`add` puts a first capital into lower case, even a name's.** `add Morris dance on the quay` is performed
+  as "They morris dance on the quay." That suits `add Bow to the gulls`, but NOTES.md says that my words
+  are repeated as I typed them, and doesn't list this exception.
+- **A failed `save` can leave a file that the game then disowns.** If the disk fails as the folder is
+  synced, the first `save isle` gets "Could not save", though isle is there and opens. Another `save isle`
+  gets "There is already something called isle", and isle stays at the day of the first. To see it:
+
+      printf 'save isle\nsleep\nsave isle\n' |
+        strace -o /dev/null -e inject=fsync:error=EIO:when=2 tmp/main --seed 1
