@@ -1,3 +1,4 @@
+import file_details
 import io
 import system { FakeDisk }
 import ./journals { Journal }
@@ -174,4 +175,31 @@ test "a resumed game lists the chances that are left, in the order of the shore"
   )
   _ = sitting.say(lines)
   expect Sitting.resume("isle").game.reopening().lines[5] == chances
+}
+
+test "a game that was resumed through a link carries on in the file that it's saved in" {
+  var first = Sitting(2)
+  _ = first.say("save other; save isle; sleep")
+  file_details.make_symlink("isle", "latest")
+  var sitting = Sitting.resume("latest")
+  expect sitting.say("save isle") == saved_in_isle
+
+  io.remove("latest")
+  is_pointed_elsewhere = each(false, true)
+  if is_pointed_elsewhere { file_details.make_symlink("other", "latest") }
+  expect sitting.say("sleep 5").ends_with("help]")
+  expect Sitting.resume("isle").game.village.year == 600
+  expect io.exists("latest") == is_pointed_elsewhere and journal_in("other").deeds.is_empty()
+  expect sitting.say("save") == saved_in_isle and sitting.say("quit").ends_with(by_file)
+}
+
+test "the game calls its file by the name that it was last saved in" {
+  var sitting = Sitting(1)
+  expect sitting.say("save isle; sleep; save ./isle; sleep 5; save").starts_with("Saved in ./isle.")
+
+  room = replace(edit Fs.free_bytes, 0)
+  expect sitting.say("sleep").contains("Could not save in ./isle.")
+  expect sitting.say("save isle") == could_not_save_in_isle
+  Fs.free_bytes = room
+  expect sitting.say("sleep; quit").ends_with("--resume ./isle.")
 }
