@@ -37,6 +37,10 @@ pub fn Sitting.answer(edit self, line: [u8]) -> Page {
       or scenes.could_not_save called
   }
 
+  // The game's file is the one that the last "Saved in" named.
+  claim every scenes.saved(_, name) returned _ { @file?.name == name }
+  claim scenes.saved called or @file?.name == old @file?.name
+
   earlier_deeds = @game.journal.deeds.size
   var page = @game.answer(line)
   if @game.journal.deeds.size > earlier_deeds { @save_deed(edit page) }
@@ -73,7 +77,8 @@ fn Sitting.save(edit self, asked: Text?, edit page: Page) {
       or any SaveFile.create(_, contents) returned _ { contents == saves.encode(old @game.journal) }
   }
 
-  // Otherwise the game keeps the file that it had.
+  // That's its file from then on. Otherwise the game keeps the file that it had.
+  claim every scenes.saved(_, name) returned _ { @file?.name == name }
   claim scenes.saved called or @file?.name == old @file?.name
 
   name = asked else @file?.name else return page.paragraph(refusals.message(:no_file_named))

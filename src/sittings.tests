@@ -203,3 +203,57 @@ test "the game calls its file by the name that it was last saved in" {
   Fs.free_bytes = room
   expect sitting.say("sleep; quit").ends_with("--resume ./isle.")
 }
+
+type Name = isle | latest | other
+
+fn Name.path(self) -> Path { system.any_path(@name) }
+
+// What a player does with files, in the game and beside it.
+type FileMove =
+  | save(Name, has_folder: Bool)
+  | plain_save
+  | sleep
+  | sleep_on_full_disk
+  | remove(Name)
+  | link(Name, to: Name)
+
+test "every deed is in the file that the last Saved in named, whatever becomes of other names" (
+  moves: List<FileMove>,
+) {
+  var first = Sitting(2)
+  _ = first.say("save isle")
+  file_details.make_symlink("isle", "latest")
+  var sitting = Sitting.resume("latest"), named = "latest"
+  for move in moves {
+    match move {
+      :remove(name) => io.remove(name.path())
+      :link(name, to) => {
+        io.remove(name.path())
+        file_details.make_symlink(to.path(), name.path())
+      }
+      :save(name, has_folder) => {
+        typed = if has_folder { "./{name.name}" } else { "{name.name}" }
+        if sitting.say("save {typed}").starts_with("Saved in {typed}.") {
+          named = typed
+          expect journal_in(system.any_path(named)) == sitting.game.journal
+        }
+      }
+      :plain_save | :sleep | :sleep_on_full_disk => {
+        room = Fs.free_bytes
+        if move == :sleep_on_full_disk { Fs.free_bytes = 0 }
+        reply = sitting.say(if move == :plain_save { "save" } else { "sleep" })
+        Fs.free_bytes = room
+        if reply.contains("Could not save") {
+          expect reply.contains("Could not save in {named}.")
+        } else {
+          expect move != :plain_save or reply.starts_with("Saved in {named}.")
+          expect journal_in(system.any_path(named)) == sitting.game.journal
+        }
+      }
+    }
+  }
+
+  has_last_deed = (journal_in(system.any_path(named)) == sitting.game.journal) catch _ { false }
+  farewell = sitting.say("quit")
+  expect farewell.ends_with(by_seed) or (has_last_deed and farewell.ends_with("--resume {named}."))
+}
