@@ -24,6 +24,8 @@ None.
     left alone, and never opens as some other history.
 12. The village's history is the same whether I sleep through its centuries at once or one at a time.
 13. However long I sleep, I come up to just one lesson, and one chance with each ceremony.
+14. Once I've saved, every deed that's answered without "Could not save" is in the file that the last
+    "Saved in" named.
 
 ## Other rules that a player would notice
 - A lesson starts from a craft that the game knows. The reasons, and any extra steps, can be in my own
@@ -75,6 +77,8 @@ None.
   those is in the file.
 - `save` refuses a name that exists, unless it leads to this game's file, as ./isle does to isle. A hard
   link counts as another file. After a refused or failed `save`, the game keeps the file that it had.
+- After "Saved in NAME", the game's file is NAME, as I typed it. Later deeds, a plain `save`, "Could not
+  save" and the farewell all use it, whatever becomes of the old name.
 - A deed that can't be saved still happens, and its reply says so. The next deed or `save` tries again,
   and `quit` doesn't.
 - A file that something else has changed can't be written, even if a second game did just the same

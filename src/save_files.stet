@@ -28,9 +28,10 @@ pub fn SaveFile.open(name: Str) -> SaveFile {
 }
 
 // Writes the whole file or none of it. Fails with `changed` if it holds anything but what this game
-// left there. If it's gone, there's nothing to destroy, and it's made again.
-pub fn SaveFile.replace(edit self, take contents: List<u8>) {
-  path = path_of(@name)
+// left there. If it's gone, there's nothing to destroy, and it's made again. `name` is one that the
+// file `is_called`, and becomes its own if the write succeeds.
+pub fn SaveFile.replace(edit self, name: Str, take contents: List<u8>) {
+  path = path_of(name)
   var was_ours = false
   io.update(path, max_bytes: max(@contents.size, contents.size), wait: patience, found => {
     was_ours = found is none or found == @contents
@@ -43,7 +44,7 @@ pub fn SaveFile.replace(edit self, take contents: List<u8>) {
     fail e
   }
 
-  @contents = contents
+  self = SaveFile { name, contents }
 }
 
 // Whether the name leads to this file. A hard link doesn't, since a save would leave it behind.

@@ -31,10 +31,11 @@ pub fn Sitting.answer(edit self, line: [u8]) -> Page {
       or commands.parse(line) returns some(:save(_))
   }
 
-  // A deed is written, or else the player is told.
+  // A deed is written in the game's file, or else the player is told.
   claim if old @file is not none and @game.journal != old @game.journal {
-    (any SaveFile.replace(_, contents) returned _ { contents == saves.encode(@game.journal) })
-      or scenes.could_not_save called
+    (any SaveFile.replace(_, name, contents) returned _ {
+      name == @file?.name and contents == saves.encode(@game.journal)
+    }) or scenes.could_not_save called
   }
 
   // The game's file is the one that the last "Saved in" named.
@@ -60,7 +61,7 @@ fn Sitting.file_to_resume(self) -> Text? {
 
 fn Sitting.save_deed(edit self, edit page: Page) {
   edit file = @file else return
-  file.replace(saves.encode(@game.journal)) catch _ {
+  file.replace(file.name, saves.encode(@game.journal)) catch _ {
     return scenes.could_not_save(edit page, file.name)
   }
 
@@ -71,10 +72,14 @@ fn Sitting.save(edit self, asked: Text?, edit page: Page) {
   // Saving costs nothing, and leaves a lesson or a watch open.
   claim identical(@game, old @game)
 
-  // The player is only told that the game is saved once it is.
-  claim before scenes.saved(_, _) {
-    (any SaveFile.replace(_, contents) returned _ { contents == saves.encode(old @game.journal) })
-      or any SaveFile.create(_, contents) returned _ { contents == saves.encode(old @game.journal) }
+  // The player is only told that the game is saved under a name once it is.
+  claim before scenes.saved(_, name) {
+    (any SaveFile.replace(_, written, contents) returned _ {
+      written == name and contents == saves.encode(old @game.journal)
+    })
+      or any SaveFile.create(written, contents) returned _ {
+        written == name and contents == saves.encode(old @game.journal)
+      }
   }
 
   // That's its file from then on. Otherwise the game keeps the file that it had.
@@ -84,7 +89,7 @@ fn Sitting.save(edit self, asked: Text?, edit page: Page) {
   name = asked else @file?.name else return page.paragraph(refusals.message(:no_file_named))
   contents = saves.encode(@game.journal)
   if edit @file is some(file) and file.is_called(name) {
-    file.replace(contents) catch _ { return scenes.could_not_save(edit page, name) }
+    file.replace(name, contents) catch _ { return scenes.could_not_save(edit page, name) }
   } else {
     @file = SaveFile.create(name, contents) catch e {
       if e.reason == :exists { return scenes.name_taken(edit page, name) }
