@@ -606,3 +606,18 @@ test "leaving wins no second lesson and no second chance" {
   expect game.say("watch fish; drop 2") == refusals.message(:second_chance)
   expect game.say("watch well; drop 2") == refusals.message(:taught_today)
 }
+
+test "an explanation that begins because of is read back whole" {
+  var game = Game(2)
+  expect game.say("teach fish; explain 2 because of the flies")
+    .contains("2. Gut the catch with iron knives, because of the flies.")
+  expect game.say("done; sleep; watch fish; explain 4 because of the rot")
+    .starts_with("You tell them that it is because of the rot. Mabyn")
+  expect game.say("ask 4").contains("We do that because of the rot.")
+  expect game.say("trace 4").ends_with(`100 The Islander told them: "Because of the rot."`)
+
+  expect game.say("sleep; watch fish").contains(`The crowd chants: "Of the, rot!"`)
+  expect game.say("explain 3 of course old blood is sour")
+    .starts_with("You tell them that of course old blood is sour.")
+  expect game.say("trace 3").ends_with(`told them: "Of course old blood is sour."`)
+}

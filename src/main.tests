@@ -215,3 +215,17 @@ test "when two games write one file at once, one is saved and the other is told"
     expect is_saved == [deeds.has(:sleep), deeds.any(deed => deed is :teach(_))]
   })
 }
+
+test "a harmful step's keeper repeats because of, in a resumed game too" with scenarios {
+  scenarios.run(main, autostart: false, () => {
+    answer = "The Islander told us: 'because of the dung'. We mean to give it up"
+    left = play(
+      "--seed 24",
+      "teach well; done; sleep; save isle; watch well; explain 7 because of the dung; ask 7",
+    )
+    expect left.contains("You tell them that it is because of the dung.") and left.contains(answer)
+
+    resumed = play("--resume isle", "watch well; ask 7; trace 7")
+    expect resumed.contains(answer) and resumed.contains(`told them: "Because of the dung."`)
+  })
+}
