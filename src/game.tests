@@ -1,9 +1,11 @@
 import random
 import unicode
+import ./chants
 import ./crafts { Incident }
 import ./customs { Custom }
 import ./lore
 import ./materials { Material }
+import ./page { capitalized }
 
 // Types the lines, and returns the last reply as one line.
 fn Game.say(edit self, lines: Str) -> Text {
@@ -620,4 +622,34 @@ test "an explanation that begins because of is read back whole" {
   expect game.say("explain 3 of course old blood is sour")
     .starts_with("You tell them that of course old blood is sour.")
   expect game.say("trace 3").ends_with(`told them: "Of course old blood is sour."`)
+}
+
+// Words that an explanation might begin with, or that might be mistaken for those.
+table Word   | typed: Str {
+  of         | "of"
+  shouted_of | "OF"
+  offal      | "offal"
+  course     | "course"
+  rot        | "the rot"
+}
+
+test "an explanation makes sense wherever it's repeated" (first: Word, rest: List<Word>) {
+  words = ([first] + rest).map(word => word.typed).join(" ")
+  joiner = each("", "because ", "Because ")
+  is_because_of = not joiner.is_empty() and first is :of | :shouted_of
+  whole = if is_because_of { "because {words}" } else { copy words }
+  statement = if is_because_of { "it is because {words}" } else { copy words }
+
+  var game = Game(2)
+  expect game.say("teach fish; explain 2 {joiner}{words}").contains("knives, because {words}. 3.")
+  expect game.say("done; watch fish; trace 2").ends_with("knives, because {words}.")
+  expect game.say("sleep; watch fish; explain 4 {joiner}{words}")
+    .starts_with("You tell them that {statement}. ")
+  expect game.say("ask 4").contains("We do that because {words}. ")
+  expect game.say("trace 4").ends_with("The Islander told them: \"{capitalized(whole)}.\"")
+  expect game.say("sleep; watch fish").contains(chants.worn(words, 0) else panic("it has letters"))
+
+  game = Game(24)
+  expect game.say("teach well; done; sleep; watch well; explain 7 {joiner}{words}; ask 7")
+    .contains("The Islander told us: '{whole}'. ")
 }

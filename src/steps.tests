@@ -141,3 +141,11 @@ test "the only words to be forgotten are the last that were given" (turns: List<
     }
   }
 }
+
+test "a song or a warning that begins because of leaves all of its words to be chanted" {
+  reason = Reason { manner: each(Manner.song, :warning), words: "because of the rot" }
+  act = Act { action: :salt, material: :salt }
+  var step = Step { act, origin: :lesson(0, 0), belief: :habit }
+  step.record(5, :forgot(reason))
+  expect step.forgotten_words() == ("because of the rot", 5)
+}
