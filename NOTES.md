@@ -49,6 +49,9 @@ None.
 - My own words are repeated as I typed them, less any quotes around the whole and punctuation at the
   ends. A leading "because" in an explanation, or "or else" or "lest" in a warning, isn't said twice.
   A reason that's given with no words takes the usual ones, even if it had mine before.
+- An explanation that I begin with "because of" keeps its "because" wherever it would make no sense
+  without: in the reply ("that it is because of the rot"), the trace and a harmful step's keeper's
+  answer. A chant leaves it out. A save from before this rule has lost that word, and reads as it did.
 - A custom has at most one song and one warning at a time.
 - A step is impressive if it's showy in itself, uses a precious material or is backed by a warning.
   Any other is dull. Dull steps wither faster beside grand ones, and slower if they have a story.

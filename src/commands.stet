@@ -2,6 +2,7 @@
 import unicode
 import ./crafts { Craft }
 import ./materials { Material }
+import ./phrases
 import ./refusals { Refusal }
 import ./steps { Manner }
 import ./village { Centuries }
@@ -116,8 +117,9 @@ fn give_reason(manner: Manner, text: Str) -> Command {
   :give_reason(number_in(number), manner, without_joiner(manner, phrase(after else "")))
 }
 
-// The game supplies the word that joins a reason to its step. Any other is part of the reason.
-fn without_joiner(manner: Manner, words: Str) -> Str {
+// The game supplies the word that joins a reason to its step. Any other is part of the reason, and
+// so is the "because" of "because of", since what follows that makes no sense alone.
+fn without_joiner(manner: Manner, words: Str) -> Text {
   joiners: List<Text> = match manner {
     :explanation => ["because"]
     :warning => ["or else", "lest"]
@@ -125,9 +127,9 @@ fn without_joiner(manner: Manner, words: Str) -> Str {
   }
 
   for joiner in joiners {
-    if "{words.lower_ascii()} ".starts_with("{joiner} ") {
-      return words[joiner.size..].trim_start()
-    }
+    rest = phrases.after_opening(words, joiner) else continue
+    is_because_of = manner == :explanation and phrases.after_opening(rest, "of") is not none
+    return if is_because_of { "because {rest}" } else { rest }
   }
 
   words

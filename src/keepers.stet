@@ -78,7 +78,7 @@ fn belief(village: Village, step: Step) -> Text {
 
 fn retold(reason: Reason) -> Text {
   match reason.manner {
-    :explanation => "We do that because {reason.words}. We had it from the Islander."
+    :explanation => "We do that because {reason.bare_words()}. We had it from the Islander."
     :song => "It is all in the song: '{reason.words}'. Any child could tell you what that means."
     :warning => "It must be done, or else {reason.words}. Please keep your voice down."
   }

@@ -592,7 +592,7 @@ pub fn of_action(action: Action) -> ActionLore {
 // The reason as it follows a step in a lesson.
 pub fn clause(reason: Reason) -> Text {
   match reason.manner {
-    :explanation => "because {reason.words}"
+    :explanation => "because {reason.bare_words()}"
     :song => "and sing: \"{reason.words}\""
     :warning => "or else {reason.words}"
   }

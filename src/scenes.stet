@@ -168,6 +168,7 @@ pub fn after_remedy(
 
 fn telling(reason: Reason) -> Text {
   match reason.manner {
+    :explanation if reason.is_because_of() => "You tell them that it is {reason.words}."
     :explanation => "You tell them that {reason.words}."
     :song => "You sing until they all have it by heart: \"{capitalized(reason.words)}.\""
     :warning => "You lower your voice, and say that it must be done, or else {reason.words}."

@@ -4,6 +4,7 @@ import ./acts { Act, Scale, is_plainly_useful, is_really_done }
 import ./crafts { Incident }
 import ./histories { continues_history, remedies_in }
 import ./materials { Material, Supplies }
+import ./phrases
 
 // All chances are percentages, for one decade.
 const myth_chance = 16
@@ -19,7 +20,17 @@ pub table Manner | forgetting_chance: Int | gives_understanding: Bool {
   warning        | 2                      | false
 }
 
+// An explanation's words have no "because" in front, unless they begin "because of".
 pub data Reason { manner: Manner, words: Text }
+
+pub fn Reason.is_because_of(self) -> Bool {
+  @manner == :explanation and phrases.after_opening(@words, "because of") is not none
+}
+
+// The words as they follow a "because" that the game supplies, and as they're chanted.
+pub fn Reason.bare_words(self) -> Str {
+  if @is_because_of() { @words["because ".size..] } else { @words }
+}
 
 pub type Belief =
   | told(Reason)
@@ -74,7 +85,7 @@ pub fn Step.is_told_as(self, manner: Manner) -> Bool {
 pub fn Step.forgotten_words(self) -> (Text, Int)? {
   for _, dated in reverse @history {
     if dated.change is :remedied(:tell(_)) { return none }
-    if dated.change is :forgot(reason) { return (reason.words, dated.year) }
+    if dated.change is :forgot(reason) { return (reason.bare_words(), dated.year) }
   }
 
   none

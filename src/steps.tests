@@ -131,7 +131,7 @@ test "the only words to be forgotten are the last that were given" (turns: List<
     match turn {
       :remedy(remedy) => {
         step.apply(remedy, year, supplies)
-        if remedy is :tell(reason) { last_given = reason.words }
+        if remedy is :tell(reason) { last_given = reason.bare_words() }
       }
       :century => for _ in 0..10 { step.age(Times { year, supplies }, edit rng) }
     }
