@@ -87,3 +87,20 @@ test "a file's name is one word, just as it was typed" {
   expect parse("save") == :save(none)
   expect parse("save the village") fails :no_file_named
 }
+
+test "punctuation doesn't double a joiner, a quote or the mark at the end" {
+  cases: List<(Text, Command)> = [
+    ("warn 5 or else... the sea will rise", :give_reason(5, :warning, "the sea will rise")),
+    ("warn 6 lest: the racks fall…", :give_reason(6, :warning, "the racks fall")),
+    ("explain 2 because, you see, it rots", :give_reason(2, :explanation, "you see, it rots")),
+    ("explain 2 because... of the rot", :give_reason(2, :explanation, "because of the rot")),
+    ("explain 2 who eats guts?", :give_reason(2, :explanation, "who eats guts")),
+    (`explain 4 because "salt is dry…"`, :give_reason(4, :explanation, "salt is dry")),
+    (`sing 3 "out with the red".`, :give_reason(3, :song, "out with the red")),
+    ("sing 3 “out with the red”", :give_reason(3, :song, "out with the red")),
+    ("sing 3 'out with the fish's red'!", :give_reason(3, :song, "out with the fish's red")),
+    ("add ‘Bow to the gulls’", :invent("bow to the gulls")),
+  ]
+  (line, command) = each(cases)
+  expect parse(line) == command
+}
