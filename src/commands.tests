@@ -104,3 +104,90 @@ test "punctuation doesn't double a joiner, a quote or the mark at the end" {
   (line, command) = each(cases)
   expect parse(line) == command
 }
+
+table Mark    | typed: Str {
+  stop        | "."
+  comma       | ","
+  colon       | ":"
+  semicolon   | ";"
+  exclamation | "!"
+  question    | "?"
+  ellipsis    | "…"
+  space       | " "
+}
+
+table Quotes      | opening: Str | closing: Str | has_apostrophe: Bool {
+  straight_double | "\""         | "\""         | false
+  straight_single | "'"          | "'"          | true
+  curly_double    | "“"          | "”"          | false
+  curly_single    | "‘"          | "’"          | true
+}
+
+// One layer that a player might put around some words.
+data Wrapping { before: List<Mark>, quotes: Quotes?, after: List<Mark> }
+
+fn typed(marks: [Mark]) -> Text { marks.map(mark => mark.typed).join("") }
+
+fn Wrapping.around(self, words: Str) -> Text {
+  quoted = "{@quotes?.opening else ""}{words}{@quotes?.closing else ""}"
+  typed(@before) + quoted + typed(@after)
+}
+
+test "however my words are wrapped, just the words are kept" (
+  outer: Wrapping,
+  separator: Mark,
+  inner: Wrapping,
+  before: List<Mark>,
+  after: List<Mark>,
+) {
+  // Those are kept, since the same quote comes inside.
+  if outer.quotes is not none and outer.quotes == inner.quotes { return }
+
+  words = each("rot", "who? me… no, the fish's and the crab’s", "lester's cure", "éa'é")
+  wrapped = inner.around(typed(before) + words + typed(after))
+  (verb, manner, joiner) = each(
+    ("explain", Manner.explanation, "because"),
+    ("warn", :warning, "Or else"),
+    ("warn", :warning, "lest"),
+    ("sing", :song, ""),
+  )
+  lead = each("", joiner + separator.typed)
+  expect parse("{verb} 1 {outer.around(lead + wrapped)}") == :give_reason(1, manner, words)
+  expect parse("add {outer.around(wrapped)}") == :invent(words)
+}
+
+test "quotes stay if the same one comes inside, unless it's an apostrophe between letters" {
+  quotes = each(Quotes.all)
+  inner = each(quotes.opening, quotes.closing)
+  (left, right) =
+    each(("a", "b"), ("é", "ж"), ("e\u{301}", "s"), ("a", " b"), ("a ", "b"), ("9", "s"))
+  inside = "{left}{inner}{right}"
+  whole = "{quotes.opening}{inside}{quotes.closing}"
+  is_apostrophe = quotes.has_apostrophe and not inside.has(' ') and left != "9"
+  expect parse("sing 1 {whole}!")
+    == :give_reason(1, :song, if is_apostrophe { inside } else { whole })
+}
+
+test "quotes that aren't a pair around the whole stay" {
+  words = each(`"`, "'tis so", "the crabs'", `"hey'`, `“hey"`, "”hey“", `say "hey"`, "‘a’ or ‘b’")
+  expect parse("sing 1 {words}.") == :give_reason(1, :song, words)
+}
+
+test "a joiner ends at any punctuation, and not in the middle of a word" {
+  cases: List<(Text, Text)> = [
+    (`because"it rots"`, "it rots"),
+    ("because(it rots)", "(it rots)"),
+    ("because—it rots", "—it rots"),
+    ("because?", ""),
+    ("becausé it rots", "becausé it rots"),
+    ("becauseé it rots", "becauseé it rots"),
+    ("because2", "because2"),
+  ]
+  (words, kept) = each(cases)
+  expect parse("explain 1 {words}") == :give_reason(1, :explanation, kept)
+}
+
+test "a step's number can't be a question, or in quotes" {
+  expect parse("drop 3.") == :drop(3)
+  expect parse(each("drop 3?", "drop 3…", "drop '3'")) fails :unknown_step
+}
