@@ -46,12 +46,17 @@ None.
   the new incident.
 - Typing `teach` or `watch` ends the watch of the ceremony before, even if the craft is misspelled or
   the order is refused. Step numbers are then refused until a lesson is open or a ceremony is watched.
-- My own words are repeated as I typed them, less any quotes around the whole and punctuation at the
-  ends. A leading "because" in an explanation, or "or else" or "lest" in a warning, isn't said twice.
-  A reason that's given with no words takes the usual ones, even if it had mine before.
+- My own words, in a reason or an added step, are repeated as I typed them, less any of . , : ; ! ? and
+  … at either end. A reason that's left with no words takes the usual ones, even if it had mine before.
+- A matching pair of quotes around the whole is left out, single or double, straight or curly, even with
+  those marks outside it, and so is another pair just inside it. A pair stays if the same quote comes
+  inside too, unless that's an apostrophe between two letters.
+- A leading "because" in an explanation, or "or else" or "lest" in a warning, isn't said twice, whatever
+  punctuation follows it. What remains is trimmed in the same way, so a dash or a bracket stays.
 - An explanation that I begin with "because of" keeps its "because" wherever it would make no sense
   without: in the reply ("that it is because of the rot"), the trace and a harmful step's keeper's
-  answer. A chant leaves it out. A save from before this rule has lost that word, and reads as it did.
+  answer. A chant leaves it out.
+- Words are trimmed as they're typed, so those in an old save stay as that version trimmed them.
 - A custom has at most one song and one warning at a time.
 - A step is impressive if it's showy in itself, uses a precious material or is backed by a warning.
   Any other is dull. Dull steps wither faster beside grand ones, and slower if they have a story.

@@ -114,7 +114,7 @@ fn centuries_in(text: Str) -> Centuries {
 
 fn give_reason(manner: Manner, text: Str) -> Command {
   (number, after) = text.cut(' ')
-  :give_reason(number_in(number), manner, without_joiner(manner, phrase(after else "")))
+  :give_reason(number_in(number), manner, without_joiner(manner, phrases.trimmed(after else "")))
 }
 
 // The game supplies the word that joins a reason to its step. Any other is part of the reason, and
@@ -127,7 +127,7 @@ fn without_joiner(manner: Manner, words: Str) -> Text {
   }
 
   for joiner in joiners {
-    rest = phrases.after_opening(words, joiner) else continue
+    rest = phrases.trimmed(phrases.after_opening(words, joiner) else continue)
     is_because_of = manner == :explanation and phrases.after_opening(rest, "of") is not none
     return if is_because_of { "because {rest}" } else { rest }
   }
@@ -148,7 +148,7 @@ fn use_material(text: Str) -> Command {
 
 // The words go in the middle of sentences, as in "They bow to the gulls".
 fn invent(text: Str) -> Command {
-  words = phrase(text)
+  words = phrases.trimmed(text)
   if words.is_empty() { fail Refusal.no_words }
   first = unicode.first_graphemes(words, 1)
   rest = words[first.size..]
@@ -158,11 +158,4 @@ fn invent(text: Str) -> Command {
   :invent(
     if unicode.lower(rest_of_word) == rest_of_word { unicode.lower(first) + rest } else { words }
   )
-}
-
-// Leaves out what would clash with the punctuation that the game puts around the words.
-fn phrase(text: Str) -> Str {
-  inside = text.strip_prefix("\"")?.strip_suffix("\"") else text
-  unquoted = if inside.has('"') { text } else { inside }
-  unquoted.trim_chars(ending_marks)
 }

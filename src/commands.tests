@@ -60,9 +60,10 @@ table Word | typed: Str {
 test "a reason or a step is read back word for word" (first: Word, second: Word, rest: List<Word>) {
   tail = ([second] + rest).map(word => word.typed).join(" ")
   typed = "{first.typed} {tail}"
+  after_joiner = if second == :quoted and rest.is_empty() { "hey ho" } else { copy tail }
   (verb, expected) = each(
-    ("explain", if first == :because { typed } else { "because {typed}" }),
-    ("warn", if first is :or_else | :lest { "or else {tail}" } else { "or else {typed}" }),
+    ("explain", "because {if first == :because { after_joiner } else { typed }}"),
+    ("warn", "or else {if first is :or_else | :lest { after_joiner } else { typed }}"),
     ("sing", "and sing: \"{typed}\""),
   )
   :give_reason(_, manner, words) = parse("{verb} 1 {typed}") else panic("it's a reason")
