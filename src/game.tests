@@ -653,3 +653,14 @@ test "an explanation makes sense wherever it's repeated" (first: Word, rest: Lis
   expect game.say("teach well; done; sleep; watch well; explain 7 {joiner}{words}; ask 7")
     .contains("The Islander told us: '{whole}'. ")
 }
+
+test "someone who has just drowned or been born does no other deed that year" {
+  (seed, first_story) = each(
+    (18, "111 Tam Eelwright drowned in the channel"),
+    (218, "168 Tam Dryfoot was born in the middle of the work"),
+  )
+  var game = Game(seed)
+  heard = game.say("teach channel; done; sleep; teach fish; done; sleep; chronicle")
+  expect heard.contains(first_story)
+  expect not heard.contains("Tam Eelwright gave") and not heard.contains("Tam Dryfoot held")
+}
