@@ -5,6 +5,7 @@ import ./crafts { Incident }
 import ./customs { Custom }
 import ./lore
 import ./materials { Material }
+import ./names
 import ./page { capitalized }
 
 // Types the lines, and returns the last reply as one line.
@@ -663,4 +664,71 @@ test "someone who has just drowned or been born does no other deed that year" {
   heard = game.say("teach channel; done; sleep; teach fish; done; sleep; chronicle")
   expect heard.contains(first_story)
   expect not heard.contains("Tam Eelwright gave") and not heard.contains("Tam Dryfoot held")
+}
+
+// What the chronicler reads out for each entry of the whole chronicle, less its year.
+fn Game.hear_entries(edit self) -> List<Text> {
+  var entries = List<Text>()
+  for line in @answer("chronicle all").lines[2..] {
+    if not line[..9].is_blank() { entries.push("") }
+    entries[entries.size - 1].add(line[8..])
+  }
+
+  entries.map(entry => Text(entry.trim()))
+}
+
+// Who it was that the incident happened to, in a text that has its story.
+fn person_in(text: Str, incident: Incident) -> Text {
+  (before, some(after)) = lore.of_incident(incident).story.cut('%') else panic("it names someone")
+  (start, some(_)) = text.cut_text(after) else panic("the story is told")
+  start.strip_prefix(before) else panic("the text begins with the story")
+}
+
+// Returns how many incidents weren't the first of their year.
+fn check_people_of_each_year(seed: Int) -> Int {
+  var game = Game(seed), later_incidents = 0
+  for craft in Craft.all { _ = game.say("teach {craft.name}; done; sleep") }
+  _ = game.say("sleep 2")
+
+  heard = game.hear_entries()
+  var people = Set<(Int, Text)>(), incident_years = Set<Int>()
+  for at, entry in game.village.chronicle {
+    person = match entry.event {
+      :befell(incident, _) => person_in(heard[at], incident)
+      :reformed(_) => Text(heard[at].cut_text(" preached").0)
+      else => continue
+    }
+
+    expect not people.has((entry.year, person))
+    people.add((entry.year, person))
+    if entry.event is :reformed(_) { continue }
+
+    is_first = not incident_years.has(entry.year)
+    expect (person == names.person(seed, entry.year, :villager)) == is_first
+    incident_years.add(entry.year)
+    if not is_first { later_incidents += 1 }
+  }
+
+  // The trace and the keeper tell each story just as the chronicle does.
+  for custom in copy game.village.customs {
+    _ = game.say("watch {custom.craft.name}")
+    for place, index in festivals.program(game.village, custom) {
+      :incident(at) = custom.steps[index].origin else continue
+      story = heard[at].cut_text(" It left its mark").0
+      expect game.say("trace {place + 1}").contains(story)
+      expect game.say("ask {place + 1}").contains(story) == (custom.steps[index].belief == :memory)
+    }
+  }
+
+  later_incidents
+}
+
+test "no two people of one year share a name, and each has one name" (seed: Int) {
+  _ = check_people_of_each_year(seed)
+}
+
+test "years with several incidents are common enough for that to be tried" {
+  var later_incidents = 0
+  for seed in 0..20 { later_incidents += check_people_of_each_year(seed) }
+  expect later_incidents >= 20
 }
