@@ -26,6 +26,7 @@ None.
 13. However long I sleep, I come up to just one lesson, and one chance with each ceremony.
 14. Once I've saved, every deed that's answered without "Could not save" is in the file that the last
     "Saved in" named.
+15. No two people of one year share a name.
 
 ## Other rules that a player would notice
 - A lesson starts from a craft that the game knows. The reasons, and any extra steps, can be in my own
@@ -76,6 +77,8 @@ None.
 - People who understand that a step does harm may give it up.
 - Reformers may ban a lavish step in an overgrown ceremony, unless it's understood or plainly useful.
 - A ceremony takes up no new incident while it has four steps from earlier ones.
+- Each incident of a year befalls a different person, who has the same name in the chronicle, the trace
+  and the keeper's answer. That holds in old saves too.
 - The village grows toward 12 households, plus 20 for each custom that works.
 - The end of the input is the same as `quit`. A lesson that wasn't finished with `done` is not taught.
 - A deed is a lesson taught, an accepted use of a chance or a sleep of any length. Only a deed or `save`

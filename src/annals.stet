@@ -4,7 +4,7 @@ import ./crafts { Action, Craft }
 import ./festivals
 import ./lore
 import ./materials { Material }
-import ./names
+import ./names { Role }
 import ./page { Page, capitalized }
 import ./steps { Change, Step }
 import ./village { Village }
@@ -16,23 +16,26 @@ pub fn read_out(edit page: Page, village: Village, since_year: Int) {
     page.item("  ", "Nothing happened that anyone thought worth the ink.")
   }
 
-  for entry in entries { dated(edit page, entry.year, told(village, entry)) }
+  for at in village.chronicle.size - entries.size..village.chronicle.size {
+    dated(edit page, village.chronicle[at].year, told(village.seed, village.chronicle, at))
+  }
 }
 
 pub fn trace_descent(edit page: Page, village: Village, step: Step) {
   page.paragraph("{chronicler(village)} turns back through the chronicle:")
-  entry = village.chronicle[step.origin.entry()]
+  at = step.origin.entry()
+  year = village.chronicle[at].year
   if village.as_taught(step) is some(taught) {
     dated(
       edit page,
-      entry.year,
+      year,
       "The Islander taught: {festivals.taught_deed(taught)}, {lore.clause(taught.reason)}.",
     )
-  } else if village.incident_behind(step) is some((incident, year)) {
+  } else {
     dated(
       edit page,
       year,
-      "{lore.story(incident, village.seed, year)} From then on, it was the custom to {festivals.deed(village, step)}.",
+      "{story(village.seed, village.chronicle, at)} From then on, it was the custom to {festivals.deed(village, step)}.",
     )
   }
 
@@ -41,18 +44,29 @@ pub fn trace_descent(edit page: Page, village: Village, step: Step) {
   }
 }
 
+// The story of the incident that's at `at` in the chronicle, with the person that it happened to.
+pub fn story(seed: Int, chronicle: [Entry], at: Size) -> Text {
+  year = chronicle[at].year
+  :befell(incident, craft) = chronicle[at].event else panic("only an incident has a story")
+  previous = chronicle[..at].last_where(entry => entry.event is :befell(..))
+  role: Role = if previous?.year == year { :bystander(craft) } else { :villager }
+  lore.of_incident(incident).story.replace("%", names.person(seed, year, role))
+}
+
 fn chronicler(village: Village) -> Text { names.person(village.seed, village.year, :chronicler) }
 
 fn dated(edit page: Page, year: Int, text: Str) {
   page.item("{year.with_commas()}  ".pad_start(9), text)
 }
 
-fn told(village: Village, entry: Entry) -> Text {
+fn told(seed: Int, chronicle: [Entry], at: Size) -> Text {
+  entry = chronicle[at]
   match entry.event {
     :taught(lesson) => "The Islander gave a lesson in {title(lesson.craft)}."
     :tended(craft) => "The Islander had words with the keepers about {title(craft)}."
-    :befell(incident, craft) => "{lore.story(incident, village.seed, entry.year)} It left its mark on the custom of {title(craft)}."
-    :reformed(craft) => "{names.person(village.seed, entry.year, :keeper(craft))} preached against extravagance, and had one of the rites of {title(craft)} banned."
+    :befell(_, craft) =>
+      "{story(seed, chronicle, at)} It left its mark on the custom of {title(craft)}."
+    :reformed(craft) => "{names.person(seed, entry.year, :keeper(craft))} preached against extravagance, and had one of the rites of {title(craft)} banned."
     :shortage(material) =>
       "{cause_of_shortage(material)}, and there {verb(material)} no more {material.label}."
     :used_up(material, craft) =>

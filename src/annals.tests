@@ -30,8 +30,13 @@ test "the chronicler reads every entry from the year that's asked for" (seed: In
   since = each(0, 200)
   var page = Page()
   read_out(edit page, village, since)
-  entries = village.chronicle.filter(entry => entry.year >= since)
-  lines = entries.map(entry => "{entry.year} {told(village, entry)}")
+  var lines = List<Text>()
+  for at, entry in village.chronicle {
+    if entry.year >= since {
+      lines.push("{entry.year} {told(seed, village.chronicle, at)}")
+    }
+  }
+
   expected = if lines.is_empty() {
     "Nothing happened that anyone thought worth the ink."
   } else {
@@ -120,5 +125,5 @@ test "each event is told as what it was" {
     (:started_working(:fish), "salting fish began to do good"),
   ]
   (event, words) = each(tellings)
-  expect told(Village(1), Entry { year: 5, event }).contains(words)
+  expect told(1, [Entry { year: 5, event }], 0).contains(words)
 }

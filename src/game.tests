@@ -166,7 +166,8 @@ test "every step that's shown can be traced to the lesson or to an incident" (se
   for place, index in festivals.program(game.village, custom) {
     traced = game.say("trace {place + 1}")
     if game.village.incident_behind(custom.steps[index]) is some((incident, year)) {
-      line = "{year} {lore.story(incident, seed, year)}"
+      story = lore.of_incident(incident).story
+      line = "{year} {story.replace("%", names.person(seed, year, :villager))}"
       expect traced.contains(line) and whole.contains(line)
     } else {
       first_word = ["ring", "gut", "rinse", "rub", "turn", "hop"][index]
@@ -716,7 +717,9 @@ fn check_people_of_each_year(seed: Int) -> Int {
       :incident(at) = custom.steps[index].origin else continue
       story = heard[at].cut_text(" It left its mark").0
       expect game.say("trace {place + 1}").contains(story)
-      expect game.say("ask {place + 1}").contains(story) == (custom.steps[index].belief == :memory)
+      is_remembered =
+        custom.steps[index].belief == :memory and custom.steps[index].act.is_performed()
+      expect game.say("ask {place + 1}").contains(story) == is_remembered
     }
   }
 

@@ -1,6 +1,7 @@
 // What the people at a ceremony say when they're asked. The keeper gives the belief, and a helper
 // gives what can be seen, which is a hint at the truth.
 import random
+import ./annals
 import ./customs { Custom }
 import ./lore
 import ./names { Role }
@@ -66,9 +67,9 @@ fn belief(village: Village, step: Step) -> Text {
       "The Islander told us: '{reason.words}'. We mean to give it up, one of these years."
     :told(reason) => retold(reason)
     :memory => {
-      (incident, year) =
-        village.incident_behind(step) else panic("only an incident leaves a memory")
-      "That goes back to the year {year.with_commas()}. {lore.story(incident, village.seed, year)}"
+      (_, year) = village.incident_behind(step) else panic("only an incident leaves a memory")
+      story = annals.story(village.seed, village.chronicle, step.origin.entry())
+      "That goes back to the year {year.with_commas()}. {story}"
     }
     :habit => one_of(habits, village, Int(step.act.action))
     :myth => lore.of_action(step.act.action).myth

@@ -1,6 +1,5 @@
 // The words for each craft and action. None of them affects what happens.
 import ./crafts { Action, Craft, Incident, Need }
-import ./names
 import ./steps { Reason }
 
 pub data CraftLore {
@@ -596,10 +595,6 @@ pub fn clause(reason: Reason) -> Text {
     :song => "and sing: \"{reason.words}\""
     :warning => "or else {reason.words}"
   }
-}
-
-pub fn story(incident: Incident, seed: Int, year: Int) -> Text {
-  of_incident(incident).story.replace("%", names.person(seed, year, :villager))
 }
 
 pub fn of_incident(incident: Incident) -> IncidentLore {

@@ -19,26 +19,39 @@ const bynames: List<Text> = [
   "the Loud", "Twice-Drowned", "Goodwhistle", "the Younger", "Dryfoot", "Eelwright",
 ]
 
-// Who someone is to a ceremony, or to the village.
-pub type Role = keeper(Craft) | hand(Craft) | chronicler | villager
+// Who someone is to a ceremony, or to the village. A year's first incident befalls the `villager`,
+// and a later one its ceremony's `bystander`. No ceremony has two in a year.
+pub type Role = keeper(Craft) | hand(Craft) | chronicler | villager | bystander(Craft)
 
 pub fn village(seed: Int) -> Text {
   var rng = random.stream(seed, 0)
   village_starts[rng.below(village_starts.size)] + village_ends[rng.below(village_ends.size)]
 }
 
-// The people of one year have different names, as long as there are more given names than roles.
 pub fn person(seed: Int, year: Int, role: Role) -> Text {
+  (given, byname) = parts_of_name(seed, year, role)
+  "{given} {byname}"
+}
+
+fn parts_of_name(seed: Int, year: Int, role: Role) -> (Text, Text) {
   var rng = random.stream(seed, 1 + year)
   place = match role {
     :chronicler => 0
     :villager => 1
     :keeper(craft) => 2 + 2 * Int(craft)
     :hand(craft) => 3 + 2 * Int(craft)
+    :bystander(craft) => 2 + 2 * Craft.all.size + Int(craft)
   }
 
   given = given_names[(rng.below(given_names.size) + place) % given_names.size]
-  "{given} {bynames[(rng.below(bynames.size) + place) % bynames.size]}"
+  (given, bynames[(rng.below(bynames.size) + place) % bynames.size])
+}
+
+// No two people of one year share even a given name.
+pub proof fn roles_have_their_own_names(seed: Int, year: Int, role: Role, other: Role) {
+  claim if role != other {
+    parts_of_name(seed, year, role).0 != parts_of_name(seed, year, other).0
+  }
 }
 
 test "everyone who is met on one visit has a name of their own" (seed: Int, century: u8) {
