@@ -735,3 +735,17 @@ test "years with several incidents are common enough for that to be tried" {
   for seed in 0..20 { later_incidents += check_people_of_each_year(seed) }
   expect later_incidents >= 20
 }
+
+test "a custom that has never worked doesn't begin to do good again" {
+  var game = Game(8)
+  expect game.say("teach fish; drop 4; done; sleep; chronicle")
+    .contains("76 The custom of salting fish began to do good.")
+}
+
+test "a custom that's taught afresh has no past to do good again from" {
+  var game = Game(34)
+  _ = game.say("teach fish; done; sleep; watch fish; repair 4; sleep")
+  heard = game.say("teach fish; use 4 pearl; done; sleep; watch fish; repair 4; chronicle all")
+  expect heard.contains("100 The custom of salting fish began to do good again.")
+  expect heard.ends_with("300 The custom of salting fish began to do good.")
+}
