@@ -749,3 +749,37 @@ test "a custom that's taught afresh has no past to do good again from" {
   expect heard.contains("100 The custom of salting fish began to do good again.")
   expect heard.ends_with("300 The custom of salting fish began to do good.")
 }
+
+test "the chronicle says again just of a custom that has worked since its lesson" (seed: Int) {
+  var game = Game(seed), rng = random.new(seed)
+  for _ in 0..12 {
+    // Lessons come afresh, and often lack a step that an incident may supply, or a fit material.
+    craft = Craft.all[rng.below(3)]
+    revision = [Order.explain, :drop, :use_pearl][rng.below(3)].typed(rng.between(1, 5))
+    _ = game.say("teach {craft.name}; {revision}; done; sleep")
+    for tended in Craft.all[..3] {
+      order = [Order.repair, :repair, :drop][rng.below(3)].typed(rng.between(1, 7))
+      _ = game.say("watch {tended.name}; {order}")
+    }
+  }
+
+  check_against_chronicle(game.village)
+  heard = game.hear_entries()
+  var has_worked = Map<Craft, Bool>()
+  for at, entry in game.village.chronicle {
+    match entry.event {
+      :taught(lesson) => has_worked[lesson.craft] = Custom(lesson, entry.year, at).works()
+      :started_working(craft) => {
+        ending = if has_worked.get(craft) == true { "do good again." } else { "do good." }
+        expect heard[at].ends_with(ending)
+        has_worked[craft] = true
+      }
+      else => {}
+    }
+  }
+
+  // It's told the same when the lesson was before the last visit.
+  latest = game.say("sleep; chronicle")
+  (_, some(entries)) = latest.cut_text("and reads:") else panic("the chronicler reads")
+  expect game.say("chronicle all").ends_with(entries) or entries.contains("Nothing happened")
+}
