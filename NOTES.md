@@ -27,6 +27,7 @@ None.
 14. Once I've saved, every deed that's answered without "Could not save" is in the file that the last
     "Saved in" named.
 15. No two people of one year share a name.
+16. The chronicle says "again" only of a custom that has worked before.
 
 ## Other rules that a player would notice
 - A lesson starts from a craft that the game knows. The reasons, and any extra steps, can be in my own
@@ -79,6 +80,8 @@ None.
 - A ceremony takes up no new incident while it has four steps from earlier ones.
 - Each incident of a year befalls a different person, who has the same name in the chronicle, the trace
   and the keeper's answer. That holds in old saves too.
+- A custom "began to do good again" if it had worked since the lesson that began it, counting that
+  lesson's day. Otherwise it "began to do good". Teaching a craft afresh begins a new custom.
 - The village grows toward 12 households, plus 20 for each custom that works.
 - The end of the input is the same as `quit`. A lesson that wasn't finished with `done` is not taught.
 - A deed is a lesson taught, an accepted use of a chance or a sleep of any length. Only a deed or `save`

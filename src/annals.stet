@@ -73,8 +73,20 @@ fn told(seed: Int, chronicle: [Entry], at: Size) -> Text {
       "The rites of {title(craft)} used up the last of the {material.label}."
     :plenty(material) => "{capitalized(material.label)} could be had again."
     :stopped_working(craft) => "The custom of {title(craft)} ceased to do any good."
-    :started_working(craft) => "The custom of {title(craft)} began to do good again."
+    :started_working(craft) if has_lapsed(craft, chronicle[..at]) =>
+      "The custom of {title(craft)} began to do good again."
+    :started_working(craft) => "The custom of {title(craft)} began to do good."
   }
+}
+
+// Whether the craft's custom has stopped working since the lesson that began it.
+fn has_lapsed(craft: Craft, chronicle: [Entry]) -> Bool {
+  for _, entry in reverse chronicle {
+    if entry.event == :stopped_working(craft) { return true }
+    if entry.event is :taught(lesson) and lesson.craft == craft { return false }
+  }
+
+  false
 }
 
 fn title(craft: Craft) -> Text { lore.of_craft(craft).title }
