@@ -39,9 +39,11 @@ None.
 - A lost step that I taught is always listed, and so can be repaired. One that began with an incident is
   listed for one visit: the next after I left it being performed, or the one on which I stop it. It
   can't be repaired after that. One that came and went while I was under isn't listed.
-- A step's number doesn't change during a visit.
+- In a ceremony, a step's number doesn't change during a visit. In a lesson, `drop` renumbers the steps
+  after it.
 - The centuries that I sleep through have no visits. So the chimneys, `chronicle` and the list of lost
   steps all go by the day that I left, even in a resumed game.
+- `chronicle` ignores anything after it but `all`.
 - The N of `sleep N` is digits alone, so "+3" and "3." are refused. A bad N is refused as such even in a
   lesson. It changes nothing, and leaves a watch or the lesson open.
 - If a lost step's incident comes again, the step returns to its old place, and its trace starts from
@@ -50,6 +52,7 @@ None.
   the order is refused. Step numbers are then refused until a lesson is open or a ceremony is watched.
 - My own words, in a reason or an added step, are repeated as I typed them, less any of . , : ; ! ? and
   … at either end. A reason that's left with no words takes the usual ones, even if it had mine before.
+- `add` lowers a first capital, even a name's, unless the rest of that word has a capital too.
 - A matching pair of quotes around the whole is left out, single or double, straight or curly, even with
   those marks outside it, and so is another pair just inside it. A pair stays if the same quote comes
   inside too, unless that's an apostrophe between two letters.
@@ -86,19 +89,22 @@ None.
 - The end of the input is the same as `quit`. A lesson that wasn't finished with `done` is not taught.
 - A deed is a lesson taught, an accepted use of a chance or a sleep of any length. Only a deed or `save`
   writes the file, and a game that's never saved writes nothing.
-- FILE is one word, and may be any path. Its punctuation is kept, and its folder has to exist.
+- FILE is one word, and may be any path. Its punctuation is kept, even quotes and `~`, and its folder
+  has to exist. The farewell shows it as it is, with no quoting for a shell.
 - `save` works at any time, costs nothing, and leaves a watch or an unfinished lesson open. Neither of
   those is in the file.
 - `save` refuses a name that exists, unless it leads to this game's file, as ./isle does to isle. A hard
   link counts as another file. After a refused or failed `save`, the game keeps the file that it had.
 - After "Saved in NAME", the game's file is NAME, as I typed it. Later deeds, a plain `save`, "Could not
   save" and the farewell all use it, whatever becomes of the old name.
+- A `save` under a new name that fails at its very end may leave a whole file, which isn't this game's.
 - A deed that can't be saved still happens, and its reply says so. The next deed or `save` tries again,
   and `quit` doesn't.
 - A file that something else has changed can't be written, even if a second game did just the same
   deed. Of two games with one file, the first to do a deed keeps it.
-- If the game's file has been deleted or moved away, the next deed or `save` writes it afresh.
+- If the game's file has been deleted or moved away, the next deed or `save` writes it afresh. If two
+  games had it, it goes to the one that does so first.
 - A save fails if another game has been in the middle of writing the same file for five seconds.
 - The farewell offers `--resume` only if the last deed was saved, and nothing has changed or removed
-  the file since. Otherwise it offers `--seed`.
+  the file since. Otherwise it offers `--seed`, with no other warning.
 - `--resume` can't be given with `--seed`.
