@@ -1,32 +1,23 @@
 import ./acts { Act }
-import ./lessons { Lesson }
+import ./helpers { taught, text_of }
 import ./steps { Manner, Reason }
 
-fn as_one_line(page: Page) -> Text { page.lines.join(" ").words().list().join(" ") }
-
-fn after_centuries(seed: Int, craft: Craft, centuries: Int) -> Village {
-  var village = Village(seed)
-  village.teach(Lesson(craft, village.supplies))
-  for _ in 0..centuries { village.pass_century() }
-  village
-}
-
 test "a trace reads out a step's whole history, in order" (seed: Int, craft: Craft) {
-  village = after_centuries(seed, craft, 5)
+  village = taught(craft, seed, centuries: 5)
   for step in village.customs[0].steps {
     var page = Page()
     trace_descent(edit page, village, step)
     history = step.history
       .map(dated => " {dated.year} {told_change(step.act.action, dated.change)}")
       .join("")
-    expect as_one_line(page).ends_with(history)
+    expect text_of(page).ends_with(history)
     expect step.history.map(dated => dated.year).is_sorted()
     expect step.history.all(dated => village.chronicle[step.origin.entry()].year < dated.year < 500)
   }
 }
 
 test "the chronicler reads every entry from the year that's asked for" (seed: Int, craft: Craft) {
-  village = after_centuries(seed, craft, 3)
+  village = taught(craft, seed, centuries: 3)
   since = each(0, 200)
   var page = Page()
   read_out(edit page, village, since)
@@ -43,7 +34,7 @@ test "the chronicler reads every entry from the year that's asked for" (seed: In
     lines.join(" ")
   }
 
-  expect as_one_line(page).ends_with("and reads: {expected}")
+  expect text_of(page).ends_with("and reads: {expected}")
 }
 
 test "each change is told as what it was" {
@@ -83,11 +74,11 @@ fn traced(village: Village, take step: Step, change: Change) -> Text {
   step.record(5, change)
   var page = Page()
   trace_descent(edit page, village, step)
-  as_one_line(page)
+  text_of(page)
 }
 
 test "a substitute is said to have served as well just if both materials did the job" {
-  village = after_centuries(1, each(Craft.all), 0)
+  village = taught(each(Craft.all), 1)
   for step in village.customs[0].steps.filter(step => step.act.material is not none) {
     for missing in Material.all {
       for substitute in Material.all {
@@ -101,7 +92,7 @@ test "a substitute is said to have served as well just if both materials did the
 }
 
 test "a trace says how a reason was given" {
-  village = after_centuries(1, :fish, 0)
+  village = taught(:fish, 1)
   manner = each(Manner.all)
   reason = Reason { manner, words: "Tam will know" }
   text = traced(village, village.customs[0].steps[0], :remedied(:tell(reason)))

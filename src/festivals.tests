@@ -1,24 +1,20 @@
 import random
+import ./acts
 import ./crafts { Action, Craft }
+import ./helpers { taught, text_of }
 import ./lessons { Lesson }
 import ./steps { Reason, Remedy }
-import ./acts
-
-fn village_with_fish() -> Village {
-  var village = Village(1), lesson = Lesson(:fish, village.supplies)
-  lesson.invent("bow 100% to the gulls")
-  village.teach(lesson)
-  village
-}
 
 fn watched(village: Village, custom: Custom) -> Text {
   var page = Page()
   watch(edit page, village, custom)
-  page.lines.join(" ").words().list().join(" ")
+  text_of(page)
 }
 
 test "on the first day it's just a routine" {
-  village = village_with_fish()
+  var village = Village(1), lesson = Lesson(:fish, village.supplies)
+  lesson.invent("bow 100% to the gulls")
+  village.teach(lesson)
   text = watched(village, village.customs[0])
   expect text.starts_with("SALTING FISH")
   expect text.contains("4. They rub the fish with sea salt.")
@@ -26,7 +22,7 @@ test "on the first day it's just a routine" {
 }
 
 test "a ceremony shows each step as it's now done, and what goes wrong" {
-  var village = village_with_fish(), custom = copy village.customs[0]
+  var village = taught(:fish, 1), custom = copy village.customs[0]
   village.pass_century()
   custom.steps[1].act.scale = :skimped
   custom.steps[2].act.scale = :lost
@@ -48,7 +44,7 @@ test "a ceremony shows each step as it's now done, and what goes wrong" {
 }
 
 test "a ceremony with nothing left is a lost art" {
-  var village = village_with_fish(), custom = copy village.customs[0]
+  var village = taught(:fish, 1), custom = copy village.customs[0]
   village.pass_century()
   for edit step in custom.steps { step.act.scale = :lost }
   custom.rename()
@@ -56,10 +52,7 @@ test "a ceremony with nothing left is a lost art" {
 }
 
 test "every step that's performed is shown once, and the taught ones keep their order" {
-  var village = Village(each(0..30))
-  village.teach(Lesson(:fish, village.supplies))
-  for _ in 0..6 { village.pass_century() }
-
+  village = taught(:fish, each(0..30), centuries: 6)
   custom = village.customs[0]
   shown = program(village, custom)
   for index, step in custom.steps {
@@ -70,7 +63,7 @@ test "every step that's performed is shown once, and the taught ones keep their 
 }
 
 test "a forgotten reason lives on as the chant at a grand step" {
-  var step = copy village_with_fish().customs[0].steps[1]
+  var step = copy taught(:fish, 1).customs[0].steps[1]
   reason = Reason { manner: :song, words: "rot begins in the belly" }
   step.belief = :told(reason)
   expect utterance(step, 0) == "They sing: \"Rot begins in the belly.\""
@@ -84,7 +77,7 @@ test "a forgotten reason lives on as the chant at a grand step" {
 }
 
 test "the crowd doesn't chant a reason that a newer one has replaced" {
-  village = village_with_fish()
+  village = taught(:fish, 1)
   var step = copy village.customs[0].steps[0]
   step.record(40, :forgot(Reason { manner: :explanation, words: "older words" }))
   step.apply(:tell(Reason { manner: :song, words: "newer words" }), 100, village.supplies)
@@ -95,7 +88,7 @@ test "the crowd doesn't chant a reason that a newer one has replaced" {
 }
 
 test "each scale has its own words" {
-  village = village_with_fish()
+  village = taught(:fish, 1)
   var step = copy village.customs[0].steps[0]
   tellings: List<(acts.Scale, Text)> = [
     (:lost, "(They no longer ring a bell as"),
@@ -113,8 +106,7 @@ test "each scale has its own words" {
 test "an incident's step opens the ceremony or ends it, and is listed once more when it's lost" {
   var missed = 0
   for seed in 0..30 {
-    var village = Village(seed)
-    village.teach(Lesson(:fish, village.supplies))
+    var village = taught(:fish, seed)
     for _ in 0..10 {
       last_seen = copy village.customs[0].steps
       village.pass_century()
@@ -135,13 +127,22 @@ test "an incident's step opens the ceremony or ends it, and is listed once more 
   expect missed > 0
 }
 
-// The player knows a step by what's done in it, whichever incident the chronicle puts it down to.
+// Expects a step to be listed, once, just if it was taught, is performed, or was performed in the
+// custom that the player `left`. The player knows a step by what's done in it, whichever incident
+// the chronicle puts it down to.
+fn check_listed(actions: [Action], left: Custom, custom: Custom) {
+  for step in left.steps + custom.steps {
+    action = step.act.action
+    is_due = step.origin is :lesson(..) or left.performs(action) or custom.performs(action)
+    expect actions.count(each => each == action) == if is_due { 1 } else { 0 }
+  }
+}
+
 test "a visit lists what's taught, performed or was performed on leaving, once and in its place" {
   set_time_limit(120s)
   var lost_twice = 0, revived_unseen = 0
   for seed in 0..300 {
-    var village = Village(seed), rng = random.new(seed)
-    village.teach(Lesson(Craft.all[seed % 6], village.supplies))
+    var village = taught(Craft.all[seed % 6], seed), rng = random.new(seed)
     var last_actions = List<Action>()
     for _ in 0..200 {
       left = copy village.customs[0]
@@ -149,11 +150,7 @@ test "a visit lists what's taught, performed or was performed on leaving, once a
       custom = copy village.customs[0]
       shown = program(village, custom)
       actions = shown.map(index => custom.steps[index].act.action)
-      for step in left.steps + custom.steps {
-        action = step.act.action
-        is_due = step.origin is :lesson(..) or left.performs(action) or custom.performs(action)
-        expect actions.count(each => each == action) == if is_due { 1 } else { 0 }
-      }
+      check_listed(actions, left, custom)
 
       // Steps that were listed on both visits are in the same order on both.
       expect last_actions.filter(action => actions.has(action))
@@ -184,8 +181,7 @@ test "after a long sleep, the lost steps that are listed are those that the play
   centuries = each(2, 3, 10, 100)
   var lost_early = 0, came_and_went = 0
   for seed in 0..60 {
-    var village = Village(seed)
-    village.teach(Lesson(Craft.all[seed % 6], village.supplies))
+    var village = taught(Craft.all[seed % 6], seed)
     for _ in 0..5 {
       left = copy village.customs[0]
       var nearly = copy village
@@ -194,15 +190,14 @@ test "after a long sleep, the lost steps that are listed are those that the play
 
       custom = village.customs[0]
       actions = program(village, custom).map(index => custom.steps[index].act.action)
+      check_listed(actions, left, custom)
+
+      // These are the steps that a visit in the century before would have made a difference to.
       for step in left.steps + custom.steps {
         action = step.act.action
-        is_due = step.origin is :lesson(..) or left.performs(action) or custom.performs(action)
-        expect actions.count(each => each == action) == if is_due { 1 } else { 0 }
-
-        // These are the steps that a visit in the century before would have made a difference to.
         if step.origin is :lesson(..) or custom.performs(action) { continue }
-        if is_due and not nearly.customs[0].performs(action) { lost_early += 1 }
-        if not is_due and nearly.customs[0].performs(action) { came_and_went += 1 }
+        if left.performs(action) and not nearly.customs[0].performs(action) { lost_early += 1 }
+        if not left.performs(action) and nearly.customs[0].performs(action) { came_and_went += 1 }
       }
     }
   }

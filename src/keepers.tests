@@ -1,17 +1,10 @@
 import ./acts { Act }
 import ./crafts { Action }
-import ./lessons { Lesson }
+import ./helpers { taught }
 import ./steps { Belief, Manner }
 
-fn after_a_century() -> Village {
-  var village = Village(1)
-  village.teach(Lesson(:fish, village.supplies))
-  village.pass_century()
-  village
-}
-
 test "the keeper gives the belief, whether or not it's true" {
-  village = after_a_century()
+  village = taught(:fish, 1, centuries: 1)
   var step = copy village.customs[0].steps[3]
   step.act.scale = :plain
   step.belief = :myth
@@ -32,7 +25,7 @@ test "the helper says what can be seen, whatever is believed" (belief: Belief) {
 }
 
 test "a keeper means to give a step up just if the harm in it is understood" {
-  village = after_a_century()
+  village = taught(:fish, 1, centuries: 1)
   action = each(Action.all)
   manner = each(Manner.all)
   reason = Reason { manner, words: "it matters" }

@@ -1,6 +1,7 @@
 // These tests run the real main on a simulated machine.
 import sim
 import server/scenarios { becomes_true, read_file_bytes, run_command, start_command, write_file }
+import ./helpers { as_one_line }
 import ./journals { Deed }
 import ./saves
 
@@ -42,7 +43,7 @@ test "a bad seed is refused" with scenarios {
 fn play(arguments: Str, lines: Str) -> Text {
   played = run_command(arguments, input: lines.replace("; ", "\n"))
   expect played.exit_code == 0 and played.stderr == ""
-  played.stdout.words().list().join(" ")
+  as_one_line(played.stdout)
 }
 
 test "one village over four evenings, and two histories" with scenarios {

@@ -1,38 +1,37 @@
 import codec
-import ./game { Game }
+import ./helpers { Player }
 import ./journals { Deed }
 import ./lessons { Lesson }
 import ./materials { Supplies }
 import ./steps { Reason }
 
-// A game with every kind of deed, of remedy and of reason.
-fn played() -> Game {
-  var game = Game(2)
+// A journal with every kind of deed, of remedy and of reason.
+fn played() -> Journal {
+  var player = Player(2)
   visits = [
     "teach fish; sing 3 out with the red; warn 5; done; sleep",
     "watch fish; repair 4; teach well; use 3 jet; drop 1; add bow to Émile; done; sleep",
     "watch fish; drop 1; watch well; explain 2 slime is bad; sleep",
   ]
-  for line in visits.join(";").split(';') { _ = game.answer(line) }
-
-  game
+  _ = player.say(visits.join(";"))
+  player.journal()
 }
 
 test "a save reads back" (seed: Int) {
-  expect played().journal.deeds.size == 8
-  journal = each(Journal { seed }, Journal { ..played().journal, seed })
+  expect played().deeds.size == 8
+  journal = each(Journal { seed }, Journal { ..played(), seed })
   expect decode(encode(journal)) == journal
 }
 
 test "a save that's cut short or added to is refused" {
-  saved = encode(played().journal)
+  saved = encode(played())
   for size in 0..saved.size { expect decode(saved[..size]) is none }
   for byte in 0..=255 { expect decode(saved + [u8(byte)]) is none }
   expect decode(saved + saved) is none
 }
 
 test "a save with any byte changed or missing is refused" {
-  saved = encode(played().journal)
+  saved = encode(played())
   for at in 0..saved.size {
     expect decode(saved[..at] + saved[at + 1..]) is none
     for bits in 1..=255 {
@@ -87,15 +86,15 @@ const first_save = """
 
 test "a save from the first version opens as the same history" {
   saved = codec.from_base64(first_save.replace("\n", "")) else panic("it's base64")
-  var game = Game.resumed(decode(saved) else panic("it's a save")) else panic("it was played")
-  village = copy game.village
+  var player = Player.returning_to(decode(saved) else panic("it's a save"))
+  village = copy player.village()
   expect (village.seed, village.year, village.households) == (2, 300, 14)
   expect village.customs.map(custom => (custom.craft, custom.good_years))
     == [(:fish, 220), (:well, 0)]
   expect village.chronicle.count(entry => entry.event is :tended(_)) == 3
 
-  _ = game.answer("watch well")
-  traces = [1, 2, 3, 4, 5, 6, 7].flat_map(number => game.answer("trace {number}").lines).join(" ")
+  _ = player.enter("watch well")
+  traces = [1, 2, 3, 4, 5, 6, 7].flat_map(number => player.enter("trace {number}").lines).join(" ")
   expect traces.contains("bow to Émile") and traces.contains("Slime is bad")
 }
 
@@ -111,11 +110,11 @@ const first_long_sleeps = """
 
 test "a save with long sleeps opens as the same history, with the same last visit" {
   saved = codec.from_base64(first_long_sleeps.replace("\n", "")) else panic("it's base64")
-  var game = Game.resumed(decode(saved) else panic("it's a save")) else panic("it was played")
-  expect (game.village.year, game.village.customs[0].good_years) == (1200, 180)
-  expect game.answer("chronicle").lines[2].contains("515  Jory the Unready preached")
+  var player = Player.returning_to(decode(saved) else panic("it's a save"))
+  expect (player.village().year, player.village().customs[0].good_years) == (1200, 180)
+  expect player.enter("chronicle").lines[2].contains("515  Jory the Unready preached")
 
   // This was performed in the year 500, and lost by 600.
-  expect game.answer("watch beacon").lines
+  expect player.enter("watch beacon").lines
     .has("  1. (They no longer bar every shutter, and sit in the dark.)")
 }

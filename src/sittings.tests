@@ -1,18 +1,14 @@
 import file_details
 import io
 import system { FakeDisk }
+import ./helpers { Player }
 import ./journals { Journal }
 
 with Fs, Disk, FileInfo, FileControl = FakeDisk.new()
 
-// Types the lines, and returns the last reply as one line.
-fn Sitting.say(edit self, lines: Str) -> Text {
-  var reply = ""
-  for line in lines.split(';') {
-    reply = @answer(line).lines.join(" ").words().list().join(" ")
-  }
-
-  reply
+// This is here, and not among the other helpers, since it needs a Sitting's private fields.
+pub fn without_file(journal: Journal) -> Sitting {
+  Sitting { game: Game.resumed(journal) else panic("every deed was accepted once") }
 }
 
 fn journal_in(path: Path) -> Journal { saves.decode(io.read(path)) else panic("it's a save") }
@@ -21,51 +17,51 @@ const saved_in_isle = "Saved in isle. From now on, all that you do is saved ther
 const could_not_save_in_isle = "Could not save in isle. Type save and a new name."
 
 test "a game that's never saved writes nothing" {
-  var sitting = Sitting(2)
-  expect sitting.say(each("save", "save the village"))
+  var player = Player(2)
+  expect player.say(each("save", "save the village"))
     == "Save where? Try something like: save village."
-  _ = sitting.say("teach fish; done; sleep; watch fish; drop 1; quit")
+  _ = player.say("teach fish; done; sleep; watch fish; drop 1; quit")
   expect Fs.changes_tried == 0
 }
 
 test "each deed is saved silently, and nothing else touches the file" {
-  var sitting = Sitting(2), unsaved = Sitting(2)
-  expect sitting.say("save isle") == saved_in_isle
+  var player = Player(2), unsaved = Player(2)
+  expect player.say("save isle") == saved_in_isle
 
   deeds = ["done", "sleep", "repair 4", "sleep 3"]
   lines = "teach fish;sing 3;warn 5;done;drop 1;sleep;watch fish;repair 1;repair 4;drop 2;look;"
     + "ask 1;chronicle;teach well;add hop;cancel;help;dance;;save a b;sleep;sleep 0;sleep 3"
   for line in lines.split(';') {
     changes = Fs.changes_tried
-    expect sitting.say(line) == unsaved.say(line)
+    expect player.say(line) == unsaved.say(line)
     expect (Fs.changes_tried > changes) == deeds.has(line)
-    expect journal_in("isle") == unsaved.game.journal
+    expect journal_in("isle") == unsaved.journal()
   }
 }
 
 test "saving leaves a lesson or a watch open, and costs nothing" {
-  var sitting = Sitting(2)
-  expect sitting.say("teach fish; add hop; save isle") == saved_in_isle
+  var player = Player(2)
+  expect player.say("teach fish; add hop; save isle") == saved_in_isle
   expect journal_in("isle") == Journal { seed: 2 }
-  expect sitting.say("done; watch fish").contains("6. They hop.")
+  expect player.say("done; watch fish").contains("6. They hop.")
 
-  _ = sitting.say("sleep; watch fish; " + each("save", "save isle", "save new", "save a b"))
-  expect sitting.say("drop 1").contains("You tell them never again")
+  _ = player.say("sleep; watch fish; " + each("save", "save isle", "save new", "save a b"))
+  expect player.say("drop 1").contains("You tell them never again")
 }
 
 test "a new name carries on in the new file, and leaves the old one as it stands" {
-  var sitting = Sitting(2)
-  expect sitting.say("save isle; sleep; save OtherIsle").starts_with("Saved in OtherIsle.")
-  expect sitting.say("sleep; save").starts_with("Saved in OtherIsle.")
-  expect sitting.say("save isle") == "There is already something called isle. Choose another name."
-  _ = sitting.say("sleep")
+  var player = Player(2)
+  expect player.say("save isle; sleep; save OtherIsle").starts_with("Saved in OtherIsle.")
+  expect player.say("sleep; save").starts_with("Saved in OtherIsle.")
+  expect player.say("save isle") == "There is already something called isle. Choose another name."
+  _ = player.say("sleep")
   expect journal_in("isle").deeds.size == 1 and journal_in("OtherIsle").deeds.size == 3
 }
 
 test "this game's file isn't refused under another spelling" {
-  var sitting = Sitting(2)
-  expect sitting.say("save isle; save ./isle").starts_with("Saved in ./isle.")
-  _ = sitting.say("sleep")
+  var player = Player(2)
+  expect player.say("save isle; save ./isle").starts_with("Saved in ./isle.")
+  _ = player.say("sleep")
   expect journal_in("isle").deeds == [:sleep]
 }
 
@@ -75,52 +71,52 @@ test "after a refused or failed save, the game keeps the file that it had, if an
     ("save notes.txt", "There is already something called notes.txt. Choose another name."),
     ("save nowhere/dark", "Could not save in nowhere/dark. Type save and a new name."),
   )
-  var sitting = Sitting(39)
-  expect sitting.say(line) == reply and sitting.say("save").starts_with("Save where?")
-  expect sitting.say("save dark; {line}") == reply
-  _ = sitting.say("sleep")
+  var player = Player(39)
+  expect player.say(line) == reply and player.say("save").starts_with("Save where?")
+  expect player.say("save dark; {line}") == reply
+  _ = player.say("sleep")
   expect journal_in("dark").deeds == [:sleep]
   expect io.list_names(".") == ["dark", "notes.txt"] and io.read_text("notes.txt") == "Buy salt.\n"
 }
 
 test "a deed that can't be saved still happens, and the next one tries again" {
-  var sitting = Sitting(2)
-  _ = sitting.say("save isle")
+  var player = Player(2)
+  _ = player.say("save isle")
   room = replace(edit Fs.free_bytes, 0)
-  reply = sitting.say("sleep")
+  reply = player.say("sleep")
   expect reply.contains("THE YEAR 100") and reply.ends_with("help] {could_not_save_in_isle}")
-  expect sitting.say("save") == could_not_save_in_isle
+  expect player.say("save") == could_not_save_in_isle
 
   Fs.free_bytes = room
-  expect sitting.say("look").ends_with("help]") and journal_in("isle").deeds.is_empty()
-  expect sitting.say("sleep").ends_with("help]") and journal_in("isle").deeds.size == 2
+  expect player.say("look").ends_with("help]") and journal_in("isle").deeds.is_empty()
+  expect player.say("sleep").ends_with("help]") and journal_in("isle").deeds.size == 2
 }
 
 test "a game whose file has been changed leaves it alone, and can go on in another" {
-  var sitting = Sitting(2)
-  _ = sitting.say("save isle")
+  var player = Player(2)
+  _ = player.say("save isle")
   io.save("isle", "Buy salt.\n")
-  expect sitting.say(each("sleep", "save", "save isle")).ends_with(could_not_save_in_isle)
-  expect sitting.say("save other; sleep").ends_with("help]")
-  expect journal_in("other") == sitting.game.journal and io.read_text("isle") == "Buy salt.\n"
+  expect player.say(each("sleep", "save", "save isle")).ends_with(could_not_save_in_isle)
+  expect player.say("save other; sleep").ends_with("help]")
+  expect journal_in("other") == player.journal() and io.read_text("isle") == "Buy salt.\n"
 }
 
 test "a file that has been deleted or moved away is written afresh by the next deed or save" {
-  var sitting = Sitting(2)
-  _ = sitting.say("save isle; sleep")
+  var player = Player(2)
+  _ = player.say("save isle; sleep")
   is_moved = each(true, false)
   if is_moved { io.rename("isle", "moved") } else { io.remove("isle") }
-  _ = sitting.say("look")
+  _ = player.say("look")
   expect not io.exists("isle")
 
-  expect not sitting.say(each("sleep", "save", "save isle")).contains("Could not save")
-  expect journal_in("isle") == sitting.game.journal and sitting.say("quit").ends_with(by_file)
+  expect not player.say(each("sleep", "save", "save isle")).contains("Could not save")
+  expect journal_in("isle") == player.journal() and player.say("quit").ends_with(by_file)
   if is_moved { expect journal_in("moved").deeds == [:sleep] }
 }
 
 test "help has save above quit" {
-  var sitting = Sitting(1)
-  expect sitting.say("help").contains(
+  var player = Player(1)
+  expect player.say("help").contains(
     "save [FILE] Keep this game in a file from now on. Come back to it with --resume FILE. quit End"
   )
 }
@@ -129,79 +125,79 @@ const by_file = "The island goes down. To come back to this day, start with --re
 const by_seed = "The island goes down. To meet these people again, start with --seed 2."
 
 test "the farewell offers the file just if it has the last deed" {
-  var sitting = Sitting(2)
-  _ = sitting.say("save isle; sleep")
+  var player = Player(2)
+  _ = player.say("save isle; sleep")
   Fs.denied = ["isle"]
   (lines, farewell) = each(("look", by_file), ("save", by_file), ("sleep", by_seed))
-  _ = sitting.say(lines)
+  _ = player.say(lines)
   Fs.denied = []
-  expect sitting.say("quit").ends_with(farewell)
+  expect player.say("quit").ends_with(farewell)
 }
 
 test "the farewell offers the file again once a save has worked" {
-  var sitting = Sitting(2)
-  _ = sitting.say("save isle")
+  var player = Player(2)
+  _ = player.say("save isle")
   Fs.denied = ["isle"]
-  expect sitting.say("sleep").ends_with(could_not_save_in_isle)
+  expect player.say("sleep").ends_with(could_not_save_in_isle)
   Fs.denied = []
-  expect sitting.say(each("save", "sleep") + "; quit").ends_with(by_file)
+  expect player.say(each("save", "sleep") + "; quit").ends_with(by_file)
 }
 
 test "the farewell doesn't offer a file that has since been changed or removed" {
-  var sitting = Sitting(2)
-  _ = sitting.say("save isle; sleep")
+  var player = Player(2)
+  _ = player.say("save isle; sleep")
   if each(true, false) { io.remove("isle") } else { io.save("isle", "Buy salt.") }
-  expect sitting.say("quit").ends_with(by_seed)
+  expect player.say("quit").ends_with(by_seed)
 }
 
 test "of two games with one file, the first to do a deed keeps it" {
-  var first = Sitting(2)
+  var first = Player(2)
   _ = first.say("teach fish; done; save isle")
-  var second = Sitting.resume("isle")
+  var second = Player.resume("isle")
   expect second.say("look; save") == saved_in_isle
   expect first.say("sleep").ends_with("help]")
   expect second.say("sleep").ends_with(could_not_save_in_isle)
   expect second.say(each("look", "sleep", "save") + "; quit").ends_with(by_seed)
-  expect first.say("sleep; quit").ends_with(by_file) and journal_in("isle") == first.game.journal
+  expect first.say("sleep; quit").ends_with(by_file) and journal_in("isle") == first.journal()
 }
 
 test "a resumed game lists the chances that are left, in the order of the shore" {
-  var sitting = Sitting(2)
-  _ = sitting.say("save isle; teach well; done; sleep; teach fish; done; sleep")
+  var player = Player(2)
+  _ = player.say("save isle; teach well; done; sleep; teach fish; done; sleep")
   (lines, chances) = each(
     ("look", "You still have your one chance with: well, fish."),
     ("teach grain; done; watch well; explain 2", "You still have your one chance with: fish."),
     ("teach fish; done; watch well; explain 2", "You can watch:"),
   )
-  _ = sitting.say(lines)
-  expect Sitting.resume("isle").game.reopening().lines[5] == chances
+  _ = player.say(lines)
+  expect Player.resume("isle").sitting.game.reopening().lines[5] == chances
 }
 
 test "a game that was resumed through a link carries on in the file that it's saved in" {
-  var first = Sitting(2)
+  var first = Player(2)
   _ = first.say("save other; save isle; sleep")
   file_details.make_symlink("isle", "latest")
-  var sitting = Sitting.resume("latest")
-  expect sitting.say("save isle") == saved_in_isle
+  var player = Player.resume("latest")
+  expect player.say("save isle") == saved_in_isle
 
   io.remove("latest")
   is_pointed_elsewhere = each(false, true)
   if is_pointed_elsewhere { file_details.make_symlink("other", "latest") }
-  expect sitting.say("sleep 5").ends_with("help]")
-  expect Sitting.resume("isle").game.village.year == 600
+  expect player.say("sleep 5").ends_with("help]")
+  expect Player.resume("isle").village().year == 600
   expect io.exists("latest") == is_pointed_elsewhere and journal_in("other").deeds.is_empty()
-  expect sitting.say("save") == saved_in_isle and sitting.say("quit").ends_with(by_file)
+  expect player.say("save") == saved_in_isle and player.say("quit").ends_with(by_file)
 }
 
 test "the game calls its file by the name that it was last saved in" {
-  var sitting = Sitting(1)
-  expect sitting.say("save isle; sleep; save ./isle; sleep 5; save").starts_with("Saved in ./isle.")
+  var player = Player(1)
+  expect player.say("save isle; sleep; save ./isle; sleep 5; save").starts_with("Saved in ./isle.")
 
   room = replace(edit Fs.free_bytes, 0)
-  expect sitting.say("sleep").contains("Could not save in ./isle.")
-  expect sitting.say("save isle") == could_not_save_in_isle
+  expect player.say("sleep").contains("Could not save in ./isle.")
+  expect player.say("save isle") == could_not_save_in_isle
   Fs.free_bytes = room
-  expect sitting.say("sleep; quit").ends_with("--resume ./isle.")
+  expect player.say("sleep; quit").ends_with("--resume ./isle.")
 }
 
 type Name = isle | latest | other
@@ -220,10 +216,10 @@ type FileMove =
 test "every deed is in the file that the last Saved in named, whatever becomes of other names" (
   moves: List<FileMove>,
 ) {
-  var first = Sitting(2)
+  var first = Player(2)
   _ = first.say("save isle")
   file_details.make_symlink("isle", "latest")
-  var sitting = Sitting.resume("latest"), named = "latest"
+  var player = Player.resume("latest"), named = "latest"
   for move in moves {
     match move {
       :remove(name) => io.remove(name.path())
@@ -233,27 +229,27 @@ test "every deed is in the file that the last Saved in named, whatever becomes o
       }
       :save(name, has_folder) => {
         typed = if has_folder { "./{name.name}" } else { "{name.name}" }
-        if sitting.say("save {typed}").starts_with("Saved in {typed}.") {
+        if player.say("save {typed}").starts_with("Saved in {typed}.") {
           named = typed
-          expect journal_in(system.any_path(named)) == sitting.game.journal
+          expect journal_in(system.any_path(named)) == player.journal()
         }
       }
       :plain_save | :sleep | :sleep_on_full_disk => {
         room = Fs.free_bytes
         if move == :sleep_on_full_disk { Fs.free_bytes = 0 }
-        reply = sitting.say(if move == :plain_save { "save" } else { "sleep" })
+        reply = player.say(if move == :plain_save { "save" } else { "sleep" })
         Fs.free_bytes = room
         if reply.contains("Could not save") {
           expect reply.contains("Could not save in {named}.")
         } else {
           expect move != :plain_save or reply.starts_with("Saved in {named}.")
-          expect journal_in(system.any_path(named)) == sitting.game.journal
+          expect journal_in(system.any_path(named)) == player.journal()
         }
       }
     }
   }
 
-  has_last_deed = (journal_in(system.any_path(named)) == sitting.game.journal) catch _ { false }
-  farewell = sitting.say("quit")
+  has_last_deed = (journal_in(system.any_path(named)) == player.journal()) catch _ { false }
+  farewell = player.say("quit")
   expect farewell.ends_with(by_seed) or (has_last_deed and farewell.ends_with("--resume {named}."))
 }

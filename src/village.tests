@@ -1,13 +1,8 @@
 import codec
 import sha256
 import ./acts { Act, Scale }
+import ./helpers { taught }
 import ./steps { Manner, Reason }
-
-fn taught(craft: Craft, seed: Int) -> Village {
-  var village = Village(seed)
-  village.teach(Lesson(craft, village.supplies))
-  village
-}
 
 test "there is one lesson a visit" {
   var village = taught(:fish, 1)
@@ -69,8 +64,7 @@ test "the chronicle is in order, and explains each substitute and each failure" 
   seed: Int,
   craft: Craft,
 ) {
-  var village = taught(craft, seed)
-  for _ in 0..5 { village.pass_century() }
+  village = taught(craft, seed, centuries: 5)
   expect village.chronicle.map(entry => entry.year).is_sorted()
 
   for step in village.customs[0].steps {
@@ -89,15 +83,13 @@ test "the chronicle is in order, and explains each substitute and each failure" 
 }
 
 test "fish are still gutted after five thousand years" (seed: Int) {
-  var village = taught(:fish, seed)
-  for _ in 0..50 { village.pass_century() }
+  village = taught(:fish, seed, centuries: 50)
   expect not village.customs[0].unmet_needs().has(:gutted)
 }
 
 test "ceremonies pick up steps, each from an incident during that same ceremony" {
   craft = each(Craft.all)
-  var village = taught(craft, each(0..10))
-  for _ in 0..10 { village.pass_century() }
+  village = taught(craft, each(0..10), centuries: 10)
 
   picked_up = village.customs[0].steps[craft.actions().size..]
   expect not picked_up.is_empty()
@@ -190,8 +182,7 @@ test "any other remedy can be given to a harmful step that's performed, and spen
 }
 
 test "reformers come for an overgrown ceremony, and the chronicle has each ban" {
-  var village = taught(:well, each(0..10))
-  for _ in 0..30 { village.pass_century() }
+  village = taught(:well, each(0..10), centuries: 30)
   expect village.chronicle.any(entry => entry.event == :reformed(:well))
 
   for step in village.customs[0].steps {
@@ -204,8 +195,7 @@ test "reformers come for an overgrown ceremony, and the chronicle has each ban" 
 }
 
 test "not even reformers end a lavish step whose benefit is plain" (seed: Int) {
-  var village = taught(:grain, seed)
-  for _ in 0..30 { village.pass_century() }
+  village = taught(:grain, seed, centuries: 30)
   expect village.customs[0].performs(:winnow)
 }
 
@@ -352,8 +342,7 @@ test "only a material that's used runs out, and sooner if it's used lavishly" {
 test "in time some step is explained by the tale of an incident that really happened" {
   var legends = 0
   for seed in 0..30 {
-    var village = taught(:fish, seed)
-    for _ in 0..5 { village.pass_century() }
+    village = taught(:fish, seed, centuries: 5)
     for step in village.customs[0].steps {
       :legend(incident) = step.belief else continue
       legends += 1
