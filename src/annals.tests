@@ -1,5 +1,9 @@
+import random
 import ./acts { Act }
-import ./helpers { taught, text_of }
+import ./chronicle { check_against_chronicle }
+import ./customs { Custom }
+import ./helpers { Player, taught, text_of }
+import ./moves { Order }
 import ./steps { Manner, Reason }
 
 test "a trace reads out a step's whole history, in order" (seed: Int, craft: Craft) {
@@ -117,4 +121,110 @@ test "each event is told as what it was" {
   ]
   (event, words) = each(tellings)
   expect told(1, [Entry { year: 5, event }], 0).contains(words)
+}
+
+test "the chronicle goes back to the last visit, or to the beginning" {
+  var player = Player(1)
+  expect player.say("chronicle").contains("Nothing happened")
+  expect player.say("teach fish; done; sleep; chronicle")
+    .contains("0 The Islander gave a lesson in salting fish.")
+  expect not player.say("sleep; chronicle").contains("gave a lesson")
+  expect player.say("chronicle all").contains("gave a lesson")
+}
+
+test "every step that's shown can be traced to the lesson or to an incident" (seed: Int) {
+  var player = Player(seed)
+  _ = player.say("teach fish; add hop; done; sleep; sleep; sleep; sleep; watch fish")
+  whole = player.say("chronicle all")
+  custom = player.village().customs[0]
+  for place, index in festivals.program(player.village(), custom) {
+    traced = player.say("trace {place + 1}")
+    if player.village().incident_behind(custom.steps[index]) is some((incident, year)) {
+      story = lore.of_incident(incident).story
+      line = "{year} {story.replace("%", names.person(seed, year, :villager))}"
+      expect traced.contains(line) and whole.contains(line)
+    } else {
+      first_word = ["ring", "gut", "rinse", "rub", "turn", "hop"][index]
+      expect traced.contains("0 The Islander taught: {first_word}")
+    }
+  }
+}
+
+test "a trace says which material a repair brought in" {
+  var player = Player(2)
+  _ = player.say("teach fish; sing 3 out with the red; warn 5; done; sleep; watch fish; repair 4")
+  expect player.say("watch fish").contains("4. They rub the fish with kelp ash.")
+  expect player.say("trace 4").ends_with(
+    "100 The Islander showed them how it should be done. 100 From then on they used kelp ash."
+  )
+}
+
+test "a trace doesn't say that a useless substitute served" {
+  var replaced = 0
+  for seed in 0..40 {
+    var player = Player(seed)
+    _ = player.say("teach fish; use 4 oak; warn 4; done; sleep; watch fish")
+    for number in 4..=8 {
+      traced = player.say("trace {number}")
+      if not traced.contains("taught: rub the fish") { continue }
+      if traced.contains("they took alder poles") { replaced += 1 }
+      expect not traced.contains("served as well")
+    }
+  }
+
+  expect replaced > 0
+}
+
+test "a trace doesn't turn a warning into a prophecy" {
+  var player = Player(1)
+  _ = player.say("teach channel; done; sleep; watch channel; warn 3 the mud will rise")
+  expect player.say("trace 3").ends_with("or else the mud will rise.")
+}
+
+test "a custom that has never worked doesn't begin to do good again" {
+  var player = Player(8)
+  expect player.say("teach fish; drop 4; done; sleep; chronicle")
+    .contains("76 The custom of salting fish began to do good.")
+}
+
+test "a custom that's taught afresh has no past to do good again from" {
+  var player = Player(34)
+  _ = player.say("teach fish; done; sleep; watch fish; repair 4; sleep")
+  heard = player.say("teach fish; use 4 pearl; done; sleep; watch fish; repair 4; chronicle all")
+  expect heard.contains("100 The custom of salting fish began to do good again.")
+  expect heard.ends_with("300 The custom of salting fish began to do good.")
+}
+
+test "the chronicle says again just of a custom that has worked since its lesson" (seed: Int) {
+  var player = Player(seed), rng = random.new(seed)
+  for _ in 0..12 {
+    // Lessons come afresh, and often lack a step that an incident may supply, or a fit material.
+    craft = Craft.all[rng.below(3)]
+    revision = [Order.explain, :drop, :use_pearl][rng.below(3)].typed(rng.between(1, 5))
+    _ = player.say("teach {craft.name}; {revision}; done; sleep")
+    for tended in Craft.all[..3] {
+      order = [Order.repair, :repair, :drop][rng.below(3)].typed(rng.between(1, 7))
+      _ = player.say("watch {tended.name}; {order}")
+    }
+  }
+
+  check_against_chronicle(player.village())
+  heard = player.hear_entries()
+  var has_worked = Map<Craft, Bool>()
+  for at, entry in player.village().chronicle {
+    match entry.event {
+      :taught(lesson) => has_worked[lesson.craft] = Custom(lesson, entry.year, at).works()
+      :started_working(craft) => {
+        ending = if has_worked.get(craft) == true { "do good again." } else { "do good." }
+        expect heard[at].ends_with(ending)
+        has_worked[craft] = true
+      }
+      else => {}
+    }
+  }
+
+  // It's told the same when the lesson was before the last visit.
+  latest = player.say("sleep; chronicle")
+  (_, some(entries)) = latest.cut_text("and reads:") else panic("the chronicler reads")
+  expect player.say("chronicle all").ends_with(entries) or entries.contains("Nothing happened")
 }

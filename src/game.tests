@@ -1,13 +1,8 @@
-import random
 import system { FakeDisk }
 import unicode
 import ./chants
-import ./crafts { Incident }
-import ./customs { Custom }
 import ./helpers { Player }
-import ./lore
-import ./materials { Material }
-import ./names
+import ./moves { Move, look_around }
 import ./page { capitalized }
 
 // A generated line may be a `save`.
@@ -73,15 +68,6 @@ test "questions are about the ceremony that was last watched today" {
   expect player.say("ask 6") == refusals.message(:unknown_step)
   expect player.say("sleep; ask") == refusals.message(:not_watching)
   expect player.say("watch fish; ask").contains("A damp sort of person")
-}
-
-test "the chronicle goes back to the last visit, or to the beginning" {
-  var player = Player(1)
-  expect player.say("chronicle").contains("Nothing happened")
-  expect player.say("teach fish; done; sleep; chronicle")
-    .contains("0 The Islander gave a lesson in salting fish.")
-  expect not player.say("sleep; chronicle").contains("gave a lesson")
-  expect player.say("chronicle all").contains("gave a lesson")
 }
 
 test "a long sleep has one arrival, and the chronicle has all that was slept through" {
@@ -155,24 +141,6 @@ test "a player who sleeps once hears the same history as one who comes up each c
   expect at_once.say("chronicle") == one_by_one.say("chronicle")
 }
 
-test "every step that's shown can be traced to the lesson or to an incident" (seed: Int) {
-  var player = Player(seed)
-  _ = player.say("teach fish; add hop; done; sleep; sleep; sleep; sleep; watch fish")
-  whole = player.say("chronicle all")
-  custom = player.village().customs[0]
-  for place, index in festivals.program(player.village(), custom) {
-    traced = player.say("trace {place + 1}")
-    if player.village().incident_behind(custom.steps[index]) is some((incident, year)) {
-      story = lore.of_incident(incident).story
-      line = "{year} {story.replace("%", names.person(seed, year, :villager))}"
-      expect traced.contains(line) and whole.contains(line)
-    } else {
-      first_word = ["ring", "gut", "rinse", "rub", "turn", "hop"][index]
-      expect traced.contains("0 The Islander taught: {first_word}")
-    }
-  }
-}
-
 test "a refusal doesn't spend the one chance" {
   var player = Player(1)
   _ = player.say("teach channel; done; sleep")
@@ -215,37 +183,6 @@ test "a step's number doesn't land on an earlier ceremony after a misspelling or
   )
   expect player.say("drop 2") == refusals.message(:not_watching)
   expect player.say("watch fish; drop 2").contains("You tell them never again")
-}
-
-test "a trace says which material a repair brought in" {
-  var player = Player(2)
-  _ = player.say("teach fish; sing 3 out with the red; warn 5; done; sleep; watch fish; repair 4")
-  expect player.say("watch fish").contains("4. They rub the fish with kelp ash.")
-  expect player.say("trace 4").ends_with(
-    "100 The Islander showed them how it should be done. 100 From then on they used kelp ash."
-  )
-}
-
-test "a trace doesn't say that a useless substitute served" {
-  var replaced = 0
-  for seed in 0..40 {
-    var player = Player(seed)
-    _ = player.say("teach fish; use 4 oak; warn 4; done; sleep; watch fish")
-    for number in 4..=8 {
-      traced = player.say("trace {number}")
-      if not traced.contains("taught: rub the fish") { continue }
-      if traced.contains("they took alder poles") { replaced += 1 }
-      expect not traced.contains("served as well")
-    }
-  }
-
-  expect replaced > 0
-}
-
-test "a trace doesn't turn a warning into a prophecy" {
-  var player = Player(1)
-  _ = player.say("teach channel; done; sleep; watch channel; warn 3 the mud will rise")
-  expect player.say("trace 3").ends_with("or else the mud will rise.")
 }
 
 test "a remedy lands on the step with that number, and the numbers hold for the rest of the day" {
@@ -394,55 +331,6 @@ test "help can be had anywhere, and a lesson's commands can't" {
     == refusals.message(:no_lesson_open)
 }
 
-type Number = Int where 0 <= it <= 9
-
-// Each move is a few lines, so that generated games get past the first menu.
-type Move =
-  | lesson(Craft, revisions: List<(Order, Number)>)
-  | tend(Craft, Order, Number)
-  | sleep
-  | sleep_for(Number)
-  | noise(Text)
-
-table Order | line: Str {
-  explain   | "explain #"
-  sing      | "sing # héy hö, 100% of the way"
-  warn      | "warn #"
-  repair    | "repair #"
-  drop      | "drop #"
-  use_pearl | "use # pearl"
-  add       | "add # hops"
-}
-
-fn Order.typed(self, number: Number) -> Text { @line.replace("#", "{number}") }
-
-fn Move.typed(self) -> List<Text> {
-  match self {
-    :lesson(craft, revisions) => {
-      var lines: List<Text> = ["teach {craft.name}"]
-      for (order, number) in revisions { lines.push(order.typed(number)) }
-      lines + ["done", "cancel", "sleep"]
-    }
-    :tend(craft, order, number) => ["watch {craft.name}", order.typed(number)]
-    :sleep => ["sleep"]
-    :sleep_for(centuries) => ["sleep {centuries}"]
-    :noise(text) => [text]
-  }
-}
-
-// Looks at everything that there is to see, and returns the lines.
-fn look_around(edit player: Player) -> List<Text> {
-  var lines = player.enter("look").lines + player.enter("chronicle").lines
-  for craft in player.village().customs.map(custom => custom.craft) {
-    lines += player.enter("watch {craft.name}").lines + player.enter("ask").lines
-    for number in 1..=10 {
-      lines += player.enter("ask {number}").lines + player.enter("trace {number}").lines
-    }
-  }
-
-  lines
-}
-
 test "a curious player meets the same history as one who never looks" (
   seed: Int,
   moves: List<Move>,
@@ -469,81 +357,6 @@ test "a curious player meets the same history as one who never looks" (
   expect curious.village().customs == incurious.village().customs
 }
 
-// Works out from the chronicle alone what can be had and which customs work, and compares that
-// with the village.
-fn check_against_chronicle(village: Village) {
-  var scarce = Set<Material>(), working = Map<Craft, Bool>()
-  var last_befell = Map<Incident, Int>(), chances = Set<(Int, Craft)>(), lesson_years = Set<Int>()
-  for entry in village.chronicle {
-    match entry.event {
-      :taught(lesson) => {
-        expect not lesson_years.has(entry.year) and not chances.has((entry.year, lesson.craft))
-        lesson_years.add(entry.year)
-        chances.add((entry.year, lesson.craft))
-        working[lesson.craft] = Custom(lesson, entry.year, 0).works()
-      }
-      :tended(craft) => {
-        expect not chances.has((entry.year, craft))
-        chances.add((entry.year, craft))
-      }
-      :befell(incident, _) => {
-        expect entry.year - (last_befell.get(incident) else -1000) > 300
-        last_befell[incident] = entry.year
-      }
-      :shortage(material) | :used_up(material, _) => {
-        expect material.is_precious and not scarce.has(material)
-        scarce.add(material)
-      }
-      :plenty(material) => expect scarce.swap_remove(material)
-      :stopped_working(craft) | :started_working(craft) => {
-        works = entry.event is :started_working(_)
-        expect working.get(craft) == not works
-        working[craft] = works
-      }
-      :reformed(_) => {}
-    }
-  }
-
-  expect village.chronicle.map(entry => entry.year).is_sorted()
-  expect village.chronicle.all(entry => entry.year <= village.year)
-  expect Material.all.all(material => village.supplies.has(material) != scarce.has(material))
-  for custom in village.customs {
-    expect working.get(custom.craft) == custom.works()
-    expect chances.has((custom.tended_in, custom.craft))
-    expect custom.steps.count(step => step.is_told_as(:song)) <= 1
-    expect custom.steps.count(step => step.is_told_as(:warning)) <= 1
-  }
-}
-
-test "the chronicle agrees with the village, however it's played" (seed: Int, moves: List<Move>) {
-  set_time_limit(120s)
-  var player = Player(seed)
-  _ = player.say("teach fish; done; sleep; teach beacon; done; sleep")
-  for move in moves {
-    for line in move.typed() { _ = player.enter(line) }
-    check_against_chronicle(player.village())
-  }
-}
-
-test "the chronicle agrees with a village that has every custom, and is tended on each visit" {
-  seed = each(0..10)
-  var player = Player(seed), rng = random.new(seed)
-  for craft in Craft.all { _ = player.say("teach {craft.name}; done; sleep") }
-  for _ in 0..10 {
-    for craft in Craft.all {
-      _ = player.say("watch {craft.name}")
-      for _ in 0..2 {
-        _ = player.say(Order.all[rng.below(5)].typed(rng.between(1, 9)))
-      }
-    }
-
-    check_against_chronicle(player.village())
-    _ = player.say("sleep")
-  }
-
-  expect player.village().chronicle.any(entry => entry.event is :plenty(_))
-}
-
 test "a player who returns after centuries still sees each plainly useful step" (seed: Int) {
   (craft, deed) = each(
     ("fish", "gut"),
@@ -565,49 +378,6 @@ test "a repair doesn't change what the ceremony is called that day" {
     and watched.contains("hill of powdered pearl")
   expect player.say("repair 4").contains("It works.")
   expect player.say("watch fish").starts_with("THE WEDDING OF THE HERRING")
-}
-
-test "only an accepted deed goes in the journal" {
-  var player = Player(2)
-  _ = player.say("look; done; teach well; cancel; teach fish; sing 3; warn 5; sleep")
-  expect player.journal() == Journal { seed: 2 }
-
-  _ = player.say("done; watch fish; drop 1; sleep; watch fish; ask 1; repair 1; repair 4; drop 1")
-  expect player.journal().deeds is [:teach(_), :sleep, :tend(0, 3, :repair)]
-}
-
-test "a player who leaves after every move meets the same history as one who stays" (
-  seed: Int,
-  moves: List<Move>,
-) {
-  set_time_limit(120s)
-  var staying = Player(seed)
-  _ = staying.say("teach fish; done; sleep; teach beacon; done; sleep")
-  var leaving = copy staying
-  for move in moves {
-    for line in move.typed() {
-      _ = staying.enter(line)
-      _ = leaving.enter(line)
-    }
-
-    _ = staying.say("cancel; watch nothing")  // Leaving ends a lesson or a watch, and so does this.
-    leaving = Player.returning_to(leaving.journal())
-    expect leaving.village().customs == staying.village().customs
-      and leaving.journal() == staying.journal()
-  }
-
-  expect look_around(edit leaving) == look_around(edit staying)
-  expect leaving.say("sleep; chronicle all") == staying.say("sleep; chronicle all")
-}
-
-test "leaving wins no second lesson and no second chance" {
-  var left = Player(2)
-  _ = left.say("teach fish; done; sleep; teach well; done; watch fish; drop 1")
-  var player = Player.returning_to(left.journal())
-  expect player.say("ask 1") == refusals.message(:not_watching)
-  expect player.say("teach grain") == refusals.message(:second_lesson)
-  expect player.say("watch fish; drop 2") == refusals.message(:second_chance)
-  expect player.say("watch well; drop 2") == refusals.message(:taught_today)
 }
 
 test "an explanation that begins because of is read back whole" {
@@ -654,132 +424,4 @@ test "an explanation makes sense wherever it's repeated" (first: Word, rest: Lis
   player = Player(24)
   expect player.say("teach well; done; sleep; watch well; explain 7 {joiner}{words}; ask 7")
     .contains("The Islander told us: '{whole}'. ")
-}
-
-test "someone who has just drowned or been born does no other deed that year" {
-  (seed, first_story) = each(
-    (18, "111 Tam Eelwright drowned in the channel"),
-    (218, "168 Tam Dryfoot was born in the middle of the work"),
-  )
-  var player = Player(seed)
-  heard = player.say("teach channel; done; sleep; teach fish; done; sleep; chronicle")
-  expect heard.contains(first_story)
-  expect not heard.contains("Tam Eelwright gave") and not heard.contains("Tam Dryfoot held")
-}
-
-// What the chronicler reads out for each entry of the whole chronicle, less its year.
-fn hear_entries(edit player: Player) -> List<Text> {
-  var entries = List<Text>()
-  for line in player.enter("chronicle all").lines[2..] {
-    if not line[..9].is_blank() { entries.push("") }
-    entries[entries.size - 1].add(line[8..])
-  }
-
-  entries.map(entry => Text(entry.trim()))
-}
-
-// Who it was that the incident happened to, in a text that has its story.
-fn person_in(text: Str, incident: Incident) -> Text {
-  (before, some(after)) = lore.of_incident(incident).story.cut('%') else panic("it names someone")
-  (start, some(_)) = text.cut_text(after) else panic("the story is told")
-  start.strip_prefix(before) else panic("the text begins with the story")
-}
-
-// Returns how many incidents weren't the first of their year.
-fn check_people_of_each_year(seed: Int) -> Int {
-  var player = Player(seed), later_incidents = 0
-  for craft in Craft.all { _ = player.say("teach {craft.name}; done; sleep") }
-  _ = player.say("sleep 2")
-
-  heard = hear_entries(edit player)
-  var people = Set<(Int, Text)>(), incident_years = Set<Int>()
-  for at, entry in player.village().chronicle {
-    person = match entry.event {
-      :befell(incident, _) => person_in(heard[at], incident)
-      :reformed(_) => Text(heard[at].cut_text(" preached").0)
-      else => continue
-    }
-
-    expect not people.has((entry.year, person))
-    people.add((entry.year, person))
-    if entry.event is :reformed(_) { continue }
-
-    is_first = not incident_years.has(entry.year)
-    expect (person == names.person(seed, entry.year, :villager)) == is_first
-    incident_years.add(entry.year)
-    if not is_first { later_incidents += 1 }
-  }
-
-  // The trace and the keeper tell each story just as the chronicle does.
-  for custom in copy player.village().customs {
-    _ = player.say("watch {custom.craft.name}")
-    for place, index in festivals.program(player.village(), custom) {
-      :incident(at) = custom.steps[index].origin else continue
-      story = heard[at].cut_text(" It left its mark").0
-      expect player.say("trace {place + 1}").contains(story)
-      is_remembered =
-        custom.steps[index].belief == :memory and custom.steps[index].act.is_performed()
-      expect player.say("ask {place + 1}").contains(story) == is_remembered
-    }
-  }
-
-  later_incidents
-}
-
-test "no two people of one year share a name, and each has one name" (seed: Int) {
-  _ = check_people_of_each_year(seed)
-}
-
-test "years with several incidents are common enough for that to be tried" {
-  var later_incidents = 0
-  for seed in 0..20 { later_incidents += check_people_of_each_year(seed) }
-  expect later_incidents >= 20
-}
-
-test "a custom that has never worked doesn't begin to do good again" {
-  var player = Player(8)
-  expect player.say("teach fish; drop 4; done; sleep; chronicle")
-    .contains("76 The custom of salting fish began to do good.")
-}
-
-test "a custom that's taught afresh has no past to do good again from" {
-  var player = Player(34)
-  _ = player.say("teach fish; done; sleep; watch fish; repair 4; sleep")
-  heard = player.say("teach fish; use 4 pearl; done; sleep; watch fish; repair 4; chronicle all")
-  expect heard.contains("100 The custom of salting fish began to do good again.")
-  expect heard.ends_with("300 The custom of salting fish began to do good.")
-}
-
-test "the chronicle says again just of a custom that has worked since its lesson" (seed: Int) {
-  var player = Player(seed), rng = random.new(seed)
-  for _ in 0..12 {
-    // Lessons come afresh, and often lack a step that an incident may supply, or a fit material.
-    craft = Craft.all[rng.below(3)]
-    revision = [Order.explain, :drop, :use_pearl][rng.below(3)].typed(rng.between(1, 5))
-    _ = player.say("teach {craft.name}; {revision}; done; sleep")
-    for tended in Craft.all[..3] {
-      order = [Order.repair, :repair, :drop][rng.below(3)].typed(rng.between(1, 7))
-      _ = player.say("watch {tended.name}; {order}")
-    }
-  }
-
-  check_against_chronicle(player.village())
-  heard = hear_entries(edit player)
-  var has_worked = Map<Craft, Bool>()
-  for at, entry in player.village().chronicle {
-    match entry.event {
-      :taught(lesson) => has_worked[lesson.craft] = Custom(lesson, entry.year, at).works()
-      :started_working(craft) => {
-        ending = if has_worked.get(craft) == true { "do good again." } else { "do good." }
-        expect heard[at].ends_with(ending)
-        has_worked[craft] = true
-      }
-      else => {}
-    }
-  }
-
-  // It's told the same when the lesson was before the last visit.
-  latest = player.say("sleep; chronicle")
-  (_, some(entries)) = latest.cut_text("and reads:") else panic("the chronicler reads")
-  expect player.say("chronicle all").ends_with(entries) or entries.contains("Nothing happened")
 }

@@ -43,3 +43,14 @@ pub fn Player.say(edit self, lines: Str) -> Text {
 pub fn Player.village(self) -> read Village { @sitting.game.village }
 
 pub fn Player.journal(self) -> read Journal { @sitting.game.journal }
+
+// What the chronicler reads out for each entry of the whole chronicle, less its year.
+pub fn Player.hear_entries(edit self) -> List<Text> {
+  var entries = List<Text>()
+  for line in @enter("chronicle all").lines[2..] {
+    if not line[..9].is_blank() { entries.push("") }
+    entries[entries.size - 1].add(line[8..])
+  }
+
+  entries.map(entry => Text(entry.trim()))
+}

@@ -60,28 +60,6 @@ test "left alone for a century, some customs still work and some don't" {
   expect 50 <= working <= 150
 }
 
-test "the chronicle is in order, and explains each substitute and each failure" (
-  seed: Int,
-  craft: Craft,
-) {
-  village = taught(craft, seed, centuries: 5)
-  expect village.chronicle.map(entry => entry.year).is_sorted()
-
-  for step in village.customs[0].steps {
-    for dated in step.history {
-      :replaced(missing, _) = dated.change else continue
-      expect village.chronicle.any(entry => {
-        entry.year <= dated.year
-          and (entry.event == :shortage(missing) or entry.event == :used_up(missing, craft))
-      })
-    }
-  }
-
-  failures = village.chronicle.count(entry => entry.event == :stopped_working(craft))
-  recoveries = village.chronicle.count(entry => entry.event == :started_working(craft))
-  expect failures - recoveries == if village.customs[0].works() { 0 } else { 1 }
-}
-
 test "fish are still gutted after five thousand years" (seed: Int) {
   village = taught(:fish, seed, centuries: 50)
   expect not village.customs[0].unmet_needs().has(:gutted)
