@@ -1,6 +1,6 @@
 import ./acts { Act }
 import ./crafts { Action }
-import ./helpers { taught }
+import ./helpers { Player, taught }
 import ./steps { Belief, Manner }
 
 test "the keeper gives the belief, whether or not it's true" {
@@ -33,4 +33,14 @@ test "a keeper means to give a step up just if the harm in it is understood" {
   said = belief(village, step)
   expect said.contains("it matters")
   expect said.contains("give it up") == (action.effect is :spoils(_) and manner != :warning)
+}
+
+test "the keeper and the farewell say whether a custom really works" {
+  var player = Player(each(0..10))
+  _ = player.say("teach fish; done; sleep; sleep; watch fish")
+  custom = copy player.village().customs[0]
+  expect player.say("ask").contains("you can see for yourself that it works") == custom.works()
+
+  today = if custom.works() { "It works today" } else { "It does not work today" }
+  expect player.say("quit").contains("for {custom.good_years} of its 200 years. {today}.")
 }

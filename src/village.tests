@@ -4,15 +4,6 @@ import ./acts { Act, Scale }
 import ./helpers { taught }
 import ./steps { Manner, Reason }
 
-test "there is one lesson a visit" {
-  var village = taught(:fish, 1)
-  expect village.teach(Lesson(:channel, village.supplies)) fails :second_lesson
-  village.pass_century()
-  expect village.teach(Lesson { craft: :channel, steps: [] }) fails :empty_lesson
-  village.teach(Lesson(:channel, village.supplies))
-  expect village.customs.map(custom => custom.taught_in) == [0, 100]
-}
-
 test "an untaught village stays small, and a working custom makes it grow" {
   var untaught = Village(1), village = taught(:fish, each(0..20))
   untaught.pass_century()
@@ -78,50 +69,9 @@ test "ceremonies pick up steps, each from an incident during that same ceremony"
   }
 }
 
-// Fish taught with chalk, a century on. The warning keeps anyone from learning better.
-fn with_chalked_fish(seed: Int) -> Village {
-  var village = Village(seed), lesson = Lesson(:fish, village.supplies)
-  lesson.choose_material(3, :chalk, village.supplies)
-  lesson.give_reason(3, :warning, "")
-  village.teach(lesson)
-  village.pass_century()
-  village
-}
-
-test "a repair works at once and leaves the belief, and an explanation does the opposite" (
-  seed: Int,
-) {
-  var repaired = with_chalked_fish(seed), explained = with_chalked_fish(seed)
-  before = copy repaired.customs[0].steps[3]
-  repaired.tend(0, 3, :repair)
-  expect repaired.customs[0].steps[3].act.takes_effect()
-  expect repaired.customs[0].steps[3].belief == before.belief
-
-  remedy = Remedy.tell(Reason { manner: :explanation, words: "salt dries it" })
-  if before.act.is_performed() {
-    explained.tend(0, 3, remedy)
-    expect explained.customs[0].steps[3].act == before.act
-    expect explained.customs[0].steps[3].is_understood()
-  }
-}
-
-test "there is one chance for each ceremony on each visit" {
-  var village = with_chalked_fish(1)
-  village.teach(Lesson(:channel, village.supplies))
-  expect village.tend(1, 0, :drop) fails :taught_today
-  village.tend(0, 0, :drop)
-  expect village.tend(0, 3, :repair) fails :second_chance
-
-  village.pass_century()
-  expect village.tend(0, 0, :drop) fails :not_performed
-  expect village.tend(0, 0, :tell(Reason { manner: :song, words: "ding" })) fails :not_performed
-  village.tend(0, 0, :repair)
-  village.tend(1, 0, :drop)
-}
-
 // A village a century after its lesson, whose ceremony has taken up the incident on this scale.
 // The incident's step is the last.
-fn after_incident(incident: Incident, scale: Scale) -> Village {
+pub fn after_incident(incident: Incident, scale: Scale) -> Village {
   craft = incident.craft else :fish
   var village = taught(craft, 1)
   village.year = 100
@@ -129,34 +79,6 @@ fn after_incident(incident: Incident, scale: Scale) -> Village {
   village.record(50, :befell(incident, craft))
   village.customs[0].steps[5].act.scale = scale
   village
-}
-
-// The fish in the sea, the stones, the goat, the blessed water, the torches and the Holy Rag.
-const harmful: List<Incident> = [:lost_boat, :drowning, :dry_summer, :priest, :wedding, :relic]
-
-test "an incident's step can be repaired just if it has slipped and does no harm" {
-  incident = each(Incident.all)
-  scale = each(Scale.all)
-  var village = after_incident(incident, scale)
-  var answer = "accepted"
-  village.tend(0, 5, :repair) catch refusal { answer = refusals.message(refusal) }
-
-  expect answer == match (harmful.has(incident), scale) {
-    (true, :lost) => "That step did nothing but harm, and is better left lost."
-    (true, _) =>
-      "That step does harm, and a repair would not cure it. Type drop and its number to stop it."
-    (false, :plain) => "That step has not slipped, so there is nothing to repair."
-    (false, _) => "accepted"
-  }
-
-  expect (village.customs[0].tended_in == 100) == (answer == "accepted")
-}
-
-test "any other remedy can be given to a harmful step that's performed, and spends the chance" {
-  var village = after_incident(each(harmful), each(Scale.all.filter(scale => scale != :lost)))
-  reason = Reason { manner: each(Manner.all), words: "it fouls things" }
-  village.tend(0, 5, each(Remedy.drop, :tell(reason)))
-  expect village.tend(0, 5, :repair) fails :second_chance
 }
 
 test "reformers come for an overgrown ceremony, and the chronicle has each ban" {
@@ -234,25 +156,6 @@ test "careful teaching pays, and so does tending, but neither is a sure thing" {
   careful = share_of_good_years(careful_lesson(craft), false)
   tended = share_of_good_years(careful_lesson(craft), true)
   expect careless + 10 <= careful and careful + 10 <= tended and tended <= 95
-}
-
-test "a ceremony has room for one song, however it's told" {
-  var village = with_chalked_fish(1), custom = copy village.customs[0]
-  song = Reason { manner: :song, words: "hey ho" }
-  custom.steps[0].belief = :told(song)
-  expect custom.refusal_of(:tell(song), 1, 100) == :second_song
-  expect custom.refusal_of(:tell(song), 0, 100) is none
-  custom.steps[1].act = Act { action: :gut, material: :flint }
-  expect custom.refusal_of(:repair, 1, 100) == :nothing_to_repair
-}
-
-test "a ceremony has room for one warning" {
-  var lesson = Lesson(:fish, Supplies())
-  lesson.give_reason(3, :warning, "")
-  custom = Custom(lesson, 0, 0)
-  warning = Remedy.tell(Reason { manner: :warning, words: "the crabs will come" })
-  expect custom.refusal_of(warning, 1, 100) == :second_warning
-  expect custom.refusal_of(warning, 3, 100) is none
 }
 
 // In how many of 300 villages is the fish hurriedly rinsed after ten years beside such steps?

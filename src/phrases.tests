@@ -1,0 +1,50 @@
+// How the player's own words are trimmed, and how they're repeated.
+import ./chants
+import ./helpers { Player }
+import ./page { capitalized }
+
+test "an explanation that begins because of is read back whole" {
+  var player = Player(2)
+  expect player.say("teach fish; explain 2 because of the flies")
+    .contains("2. Gut the catch with iron knives, because of the flies.")
+  expect player.say("done; sleep; watch fish; explain 4 because of the rot")
+    .starts_with("You tell them that it is because of the rot. Mabyn")
+  expect player.say("ask 4").contains("We do that because of the rot.")
+  expect player.say("trace 4").ends_with(`100 The Islander told them: "Because of the rot."`)
+
+  expect player.say("sleep; watch fish").contains(`The crowd chants: "Of the, rot!"`)
+  expect player.say("explain 3 of course old blood is sour")
+    .starts_with("You tell them that of course old blood is sour.")
+  expect player.say("trace 3").ends_with(`told them: "Of course old blood is sour."`)
+}
+
+// Words that an explanation might begin with, or that might be mistaken for those.
+table Word   | typed: Str {
+  of         | "of"
+  shouted_of | "OF"
+  offal      | "offal"
+  course     | "course"
+  rot        | "the rot"
+}
+
+test "an explanation makes sense wherever it's repeated" (first: Word, rest: List<Word>) {
+  words = ([first] + rest).map(word => word.typed).join(" ")
+  joiner = each("", "because ", "Because ")
+  is_because_of = not joiner.is_empty() and first is :of | :shouted_of
+  whole = if is_because_of { "because {words}" } else { copy words }
+  statement = if is_because_of { "it is because {words}" } else { copy words }
+
+  var player = Player(2)
+  expect player.say("teach fish; explain 2 {joiner}{words}").contains("knives, because {words}. 3.")
+  expect player.say("done; watch fish; trace 2").ends_with("knives, because {words}.")
+  expect player.say("sleep; watch fish; explain 4 {joiner}{words}")
+    .starts_with("You tell them that {statement}. ")
+  expect player.say("ask 4").contains("We do that because {words}. ")
+  expect player.say("trace 4").ends_with("The Islander told them: \"{capitalized(whole)}.\"")
+  expect player.say("sleep; watch fish")
+    .contains(chants.worn(words, 0) else panic("it has letters"))
+
+  player = Player(24)
+  expect player.say("teach well; done; sleep; watch well; explain 7 {joiner}{words}; ask 7")
+    .contains("The Islander told us: '{whole}'. ")
+}
