@@ -64,3 +64,11 @@ test "a curious player meets the same history as one who never looks" (
     == incurious.say("cancel; sleep; chronicle all")
   expect curious.village().customs == incurious.village().customs
 }
+
+test "a misspelled craft is refused as such even in a lesson, and leaves the lesson open" {
+  var player = Player(1)
+  draft = player.say("teach fish; sing 2")
+  expect player.say(each("teach wel", "watch wel")) == refusals.message(:unknown_craft)
+  expect player.say(each("teach well", "watch well")) == refusals.message(:lesson_open)
+  expect player.say("look") == draft
+}

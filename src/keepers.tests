@@ -44,3 +44,22 @@ test "the keeper and the farewell say whether a custom really works" {
   today = if custom.works() { "It works today" } else { "It does not work today" }
   expect player.say("quit").contains("for {custom.good_years} of its 200 years. {today}.")
 }
+
+test "the Islander is remembered differently in each century, until the last tales go round again" {
+  var player = Player(7)
+  expect player.say("teach well; done; watch well; ask").contains("not an hour ago")
+
+  portraits: List<Text> = [
+    "A damp sort of person",
+    "walking over the water with a lamp",
+    "given by the Three Islanders",
+    "stole it from the Sea",
+    "there never was an Islander",
+    "We taught it to the Islander",
+    "given by the Three Islanders",
+    "stole it from the Sea",
+  ]
+  for portrait in portraits {
+    expect player.say("sleep; watch well; ask").contains(portrait)
+  }
+}

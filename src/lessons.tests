@@ -110,3 +110,22 @@ test "there is one lesson a visit" {
   village.teach(Lesson(:channel, village.supplies))
   expect village.customs.map(custom => custom.taught_in) == [0, 100]
 }
+
+test "a lesson can be emptied a step at a time, but is only taught once it has a step" {
+  var player = Player(1)
+  expect player.say("dance") == refusals.message(:unknown_command)
+  expect player.say("teach") == refusals.message(:unknown_craft)
+  expect player.say("watch fish") == refusals.message(:not_taught)
+  expect player.say("teach fish; sing 2; sing 3") == refusals.message(:second_song)
+  expect player.say("warn 4; warn 5") == refusals.message(:second_warning)
+  expect player.say("use 1") == refusals.message(:needs_no_material)
+  expect player.say("use 4 bog") == refusals.message(:unknown_material)
+  expect player.say("add ...") == refusals.message(:no_words)
+  expect player.say(each("drop 9", "drop 3?")) == refusals.message(:unknown_step)
+
+  expect player.say("drop 1.").starts_with("A LESSON IN SALTING FISH 1. Gut the catch")
+  expect player.say("drop 1; drop 1; drop 1; drop 1; done") == refusals.message(:empty_lesson)
+  expect player.say("add Morris dance on the quay; done; watch fish")
+    .contains("1. They morris dance on the quay. It does not work.")
+  expect player.say("repair 1") == refusals.message(:taught_today)
+}

@@ -71,3 +71,9 @@ test "years with several incidents are common enough for that to be tried" {
   for seed in 0..20 { later_incidents += check_people_of_each_year(seed) }
   expect later_incidents >= 20
 }
+
+test "a year's later incident befalls the person that it always has" {
+  var player = Player(18)
+  expect player.say("teach channel; done; sleep; teach fish; done; sleep; chronicle")
+    .contains("111 A boat was lost with all hands, and Hob Eelwright gave the crew's share")
+}

@@ -48,3 +48,16 @@ test "an explanation makes sense wherever it's repeated" (first: Word, rest: Lis
   expect player.say("teach well; done; sleep; watch well; explain 7 {joiner}{words}; ask 7")
     .contains("The Islander told us: '{whole}'. ")
 }
+
+test "a song keeps its because of, and a warning's lest becomes or else" {
+  var player = Player(2)
+  expect player.say("teach fish; done; sleep; watch fish; sing 3 because of the red")
+    .starts_with(`You sing until they all have it by heart: "Because of the red."`)
+  expect player.say("ask 3").contains("It is all in the song: 'because of the red'.")
+  expect player.say("trace 3").ends_with(`taught them a song: "Because of the red."`)
+
+  expect player.say("sleep; watch fish; warn 4 lest the crabs come")
+    .starts_with("You lower your voice, and say that it must be done, or else the crabs come.")
+  expect player.say("ask 4").contains(`"It must be done, or else the crabs come. Please keep`)
+  expect player.say("trace 4").ends_with("that it must be done, or else the crabs come.")
+}

@@ -112,3 +112,32 @@ test "a repair doesn't change what the ceremony is called that day" {
   expect player.say("repair 4").contains("It works.")
   expect player.say("watch fish").starts_with("THE WEDDING OF THE HERRING")
 }
+
+test "the chance outlasts a cancelled lesson, refusals and questions" {
+  var player = Player(2)
+  expect player.say("teach fish; sing 3 out with the red; warn 5; done; sleep; teach fish; use 4")
+    == "What would do the job: sea salt There is none to be had this century. kelp ash Humble: it never runs out, but impresses nobody."
+  expect player.say("use 4 salt") == refusals.message(:scarce_material)
+  expect player.say("cancel; watch fish; repair 1") == refusals.message(:nothing_to_repair)
+  expect player.say("sing 2") == refusals.message(:second_song)
+  expect player.say("warn 2") == refusals.message(:second_warning)
+  expect player.say("use 4") == refusals.message(:no_lesson_open)
+  expect player.say("watch fsh") == refusals.message(:unknown_craft)
+  expect player.say("ask 4") == refusals.message(:not_watching)
+  expect player.say("watch fish; ask 3").contains("It is all in the song: 'out with the red'.")
+  expect player.say("ask 4").contains("We use powdered pearl. It looks the part")
+  expect player.say("drop 1").starts_with("You tell them never again to ring a bell")
+  expect player.say("trace 1").ends_with("100 The Islander told them to stop.")
+}
+
+test "only a repair brings back a lost art" {
+  var player = Player(41)
+  expect player.say("teach fish; drop 1; drop 1; drop 2; drop 2; done; sleep 3; watch fish")
+    .starts_with(
+      "THE LOST ART OF SALTING FISH You taught it 300 years ago, as salting fish. Tilde the Elder still has the title of keeper, but no duties. 1. (They no longer rinse"
+    )
+  expect player.say("ask 1").contains("That is no part of it. I think I would know.")
+  expect player.say("trace 1").ends_with("277 It was left out, and nobody noticed.")
+  expect player.say("explain 1") == refusals.message(:not_performed)
+  expect player.say("repair 1").contains("show them how to rinse the blood")
+}

@@ -253,3 +253,22 @@ test "every deed is in the file that the last Saved in named, whatever becomes o
   farewell = player.say("quit")
   expect farewell.ends_with(by_seed) or (has_last_deed and farewell.ends_with("--resume {named}."))
 }
+
+test "a watch and a lesson outlast a save, but aren't in it" {
+  var left = Player(3)
+  expect left.say("teach grain; done; sleep; watch grain; save isle") == saved_in_isle
+  expect left.say("ask 2").contains("We do that because chaff and thistledown blow away")
+  draft = left.say("teach well; sing 2")
+  expect left.say("save") == saved_in_isle
+  expect left.say("save a b") == refusals.message(:no_file_named)
+  expect left.say("quit 3") == refusals.message(:unknown_command)
+  expect left.say("look") == draft
+  expect left.say("quit")
+    == "WHAT YOU LEAVE BEHIND Cockleby has 32 households in the year 100. grain The Nine Bright Days has done its job for 100 of its 100 years. It works today. {by_file}"
+
+  var back = Player.resume("isle")
+  expect back.say("ask 2") == refusals.message(:not_watching)
+  expect back.say("done") == refusals.message(:no_lesson_open)
+  expect back.say("watch grain; explain 3").starts_with("You tell them that damp seed wakes")
+  expect back.say("save ./isle; quit").ends_with("--resume ./isle.")
+}
