@@ -6,6 +6,7 @@ import ./lore
 import ./materials { Material }
 import ./names { Role }
 import ./page { Page, capitalized }
+import ./phrases
 import ./steps { Change, Step }
 import ./village { Village }
 
@@ -29,7 +30,7 @@ pub fn trace_descent(edit page: Page, village: Village, step: Step) {
     dated(
       edit page,
       year,
-      "The Islander taught: {festivals.taught_deed(taught)}, {lore.clause(taught.reason)}.",
+      "The Islander taught: {festivals.taught_deed(taught)}, {phrases.clause(taught.reason)}.",
     )
   } else {
     dated(
@@ -142,7 +143,7 @@ fn told_change(action: Action, change: Change) -> Text {
     :remedied(:tell(reason)) => match reason.manner {
       :explanation => "The Islander told them: \"{capitalized(reason.words)}.\""
       :song => "The Islander taught them a song: \"{capitalized(reason.words)}.\""
-      :warning => "The Islander warned them that it must be done, or else {reason.words}."
+      :warning => "The Islander warned them that it must be done, {phrases.clause(reason)}."
     }
     :remedied(:repair) => "The Islander showed them how it should be done."
     :remedied(:drop) => "The Islander told them to stop."

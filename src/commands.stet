@@ -39,8 +39,6 @@ pub fn Command.step_number(self) -> Int? {
   }
 }
 
-const ending_marks = ascii_set(" .,:;!")
-
 // Returns none for a blank line.
 pub fn parse(line: [u8]) -> Command? {
   text = tidied(line)
@@ -62,7 +60,7 @@ pub fn parse(line: [u8]) -> Command? {
     "repair" => :repair(number_in(rest))
     "drop" => :drop(number_in(rest))
     "use" => use_material(rest)
-    "add" => invent(rest)
+    "add" => :invent(phrases.step_words(rest) else fail Refusal.no_words)
     "done" => alone(:done, rest)
     "cancel" => alone(:cancel, rest)
     "sleep" => :sleep(if rest.is_empty() { 1 } else { centuries_in(rest) })
@@ -102,8 +100,13 @@ fn craft_in(text: Str) -> Craft {
   fail Refusal.unknown_craft
 }
 
+// A number may be typed as it's listed, as in "drop 3.", or with a mark between it and a reason, as
+// in "sing 3: hey ho". Unlike the player's words, it can't trail off or be a question: "drop 3?"
+// isn't clearly an order.
+const marks_around_a_number = ascii_set(" .,:;!")
+
 fn number_in(text: Str) -> Int {
-  text.trim_chars(ending_marks).to_int() else fail Refusal.unknown_step
+  text.trim_chars(marks_around_a_number).to_int() else fail Refusal.unknown_step
 }
 
 // This is stricter than a step's number, since a sleep can't be taken back and ".5" isn't 5.
@@ -114,25 +117,7 @@ fn centuries_in(text: Str) -> Centuries {
 
 fn give_reason(manner: Manner, text: Str) -> Command {
   (number, after) = text.cut(' ')
-  :give_reason(number_in(number), manner, without_joiner(manner, phrases.trimmed(after else "")))
-}
-
-// The game supplies the word that joins a reason to its step. Any other is part of the reason, and
-// so is the "because" of "because of", since what follows that makes no sense alone.
-fn without_joiner(manner: Manner, words: Str) -> Text {
-  joiners: List<Text> = match manner {
-    :explanation => ["because"]
-    :warning => ["or else", "lest"]
-    :song => []
-  }
-
-  for joiner in joiners {
-    rest = phrases.trimmed(phrases.after_opening(words, joiner) else continue)
-    is_because_of = manner == :explanation and phrases.after_opening(rest, "of") is not none
-    return if is_because_of { "because {rest}" } else { rest }
-  }
-
-  words
+  :give_reason(number_in(number), manner, phrases.reason_words(manner, after else ""))
 }
 
 fn use_material(text: Str) -> Command {
@@ -144,18 +129,4 @@ fn use_material(text: Str) -> Command {
   [material] = Material.all.filter(each => " {each.label} ".contains(wanted))
     else fail Refusal.unknown_material
   :use_material(number_in(number), material)
-}
-
-// The words go in the middle of sentences, as in "They bow to the gulls".
-fn invent(text: Str) -> Command {
-  words = phrases.trimmed(text)
-  if words.is_empty() { fail Refusal.no_words }
-  first = unicode.first_graphemes(words, 1)
-  rest = words[first.size..]
-
-  // A word in capitals stays as it is.
-  (rest_of_word, _) = rest.cut(' ')
-  :invent(
-    if unicode.lower(rest_of_word) == rest_of_word { unicode.lower(first) + rest } else { words }
-  )
 }

@@ -1,4 +1,3 @@
-import ./lore
 import ./steps { Reason }
 
 test "case and spacing don't matter" {
@@ -67,7 +66,7 @@ test "a reason or a step is read back word for word" (first: Word, second: Word,
     ("sing", "and sing: \"{typed}\""),
   )
   :give_reason(_, manner, words) = parse("{verb} 1 {typed}") else panic("it's a reason")
-  expect lore.clause(Reason { manner, words }) == expected
+  expect phrases.clause(Reason { manner, words }) == expected
   expect parse("add {typed}") == :invent(typed)
 }
 

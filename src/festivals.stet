@@ -6,6 +6,7 @@ import ./lore
 import ./materials { Material }
 import ./names
 import ./page { Page, capitalized }
+import ./phrases
 import ./steps { Step }
 import ./village { Village }
 
@@ -102,8 +103,9 @@ fn utterance(step: Step, year: Int) -> Text? {
 
   if step.act.scale is not (:grand | :lavish) { return none }
 
-  (words, forgotten_in) = try step.forgotten_words()
-  "The crowd chants: \"{try chants.worn(words, (year - forgotten_in) / 100)}\""
+  (forgotten, forgotten_in) = try step.forgotten_reason()
+  chant = try chants.worn(phrases.without_joiner(forgotten), (year - forgotten_in) / 100)
+  "The crowd chants: \"{chant}\""
 }
 
 pub fn verdict(custom: Custom) -> Text {

@@ -6,6 +6,7 @@ import ./customs { Custom }
 import ./lore
 import ./names { Role }
 import ./page { Page }
+import ./phrases
 import ./steps { Reason, Step }
 import ./village { Village }
 
@@ -79,9 +80,9 @@ fn belief(village: Village, step: Step) -> Text {
 
 fn retold(reason: Reason) -> Text {
   match reason.manner {
-    :explanation => "We do that because {reason.bare_words()}. We had it from the Islander."
+    :explanation => "We do that {phrases.clause(reason)}. We had it from the Islander."
     :song => "It is all in the song: '{reason.words}'. Any child could tell you what that means."
-    :warning => "It must be done, or else {reason.words}. Please keep your voice down."
+    :warning => "It must be done, {phrases.clause(reason)}. Please keep your voice down."
   }
 }
 

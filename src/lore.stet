@@ -1,6 +1,5 @@
 // The words for each craft and action. None of them affects what happens.
 import ./crafts { Action, Craft, Incident, Need }
-import ./steps { Reason }
 
 pub data CraftLore {
   title: Str,
@@ -585,15 +584,6 @@ pub fn of_action(action: Action) -> ActionLore {
       myth: "That is the heart of it. All the rest is only there to get us ready.",
       feast: "the Islander's Whim",
     }
-  }
-}
-
-// The reason as it follows a step in a lesson.
-pub fn clause(reason: Reason) -> Text {
-  match reason.manner {
-    :explanation => "because {reason.bare_words()}"
-    :song => "and sing: \"{reason.words}\""
-    :warning => "or else {reason.words}"
   }
 }
 

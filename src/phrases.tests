@@ -1,7 +1,9 @@
 // How the player's own words are trimmed, and how they're repeated.
+import ./acts { Act }
 import ./chants
 import ./helpers { Player }
 import ./page { capitalized }
+import ./steps { Step }
 
 test "an explanation that begins because of is read back whole" {
   var player = Player(2)
@@ -60,4 +62,12 @@ test "a song keeps its because of, and a warning's lest becomes or else" {
     .starts_with("You lower your voice, and say that it must be done, or else the crabs come.")
   expect player.say("ask 4").contains(`"It must be done, or else the crabs come. Please keep`)
   expect player.say("trace 4").ends_with("that it must be done, or else the crabs come.")
+}
+
+test "a song or a warning that begins because of leaves all of its words to be chanted" {
+  reason = Reason { manner: each(Manner.song, :warning), words: "because of the rot" }
+  act = Act { action: :salt, material: :salt }
+  var step = Step { act, origin: :lesson(0, 0), belief: :habit }
+  step.record(5, :forgot(reason))
+  expect step.forgotten_reason() == (reason, 5) and without_joiner(reason) == "because of the rot"
 }

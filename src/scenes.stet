@@ -8,6 +8,7 @@ import ./lore
 import ./materials { Material, Supplies, Virtue }
 import ./names
 import ./page { Page, capitalized }
+import ./phrases
 import ./steps { Reason, Remedy, Step }
 import ./village { Village }
 
@@ -95,7 +96,7 @@ pub fn lesson(edit page: Page, draft: Lesson) {
   for index, step in draft.steps {
     page.numbered(
       index + 1,
-      "{capitalized(festivals.taught_deed(step))}, {lore.clause(step.reason)}.",
+      "{capitalized(festivals.taught_deed(step))}, {phrases.clause(step.reason)}.",
     )
   }
 
@@ -168,10 +169,9 @@ pub fn after_remedy(
 
 fn telling(reason: Reason) -> Text {
   match reason.manner {
-    :explanation if reason.is_because_of() => "You tell them that it is {reason.words}."
-    :explanation => "You tell them that {reason.words}."
+    :explanation => "You tell them that {phrases.statement(reason)}."
     :song => "You sing until they all have it by heart: \"{capitalized(reason.words)}.\""
-    :warning => "You lower your voice, and say that it must be done, or else {reason.words}."
+    :warning => "You lower your voice, and say that it must be done, {phrases.clause(reason)}."
   }
 }
 

@@ -4,7 +4,6 @@ import ./acts { Act, Scale, is_plainly_useful, is_really_done }
 import ./crafts { Incident }
 import ./histories { continues_history, remedies_in }
 import ./materials { Material, Supplies }
-import ./phrases
 
 // All chances are percentages, for one decade.
 const myth_chance = 16
@@ -20,17 +19,8 @@ pub table Manner | forgetting_chance: Int | gives_understanding: Bool {
   warning        | 2                      | false
 }
 
-// An explanation's words have no "because" in front, unless they begin "because of".
+// The words make sense when they're quoted alone. phrases.stet fits them into sentences.
 pub data Reason { manner: Manner, words: Text }
-
-pub fn Reason.is_because_of(self) -> Bool {
-  @manner == :explanation and phrases.after_opening(@words, "because of") is not none
-}
-
-// The words as they follow a "because" that the game supplies, and as they're chanted.
-pub fn Reason.bare_words(self) -> Str {
-  if @is_because_of() { @words["because ".size..] } else { @words }
-}
 
 pub type Belief =
   | told(Reason)
@@ -81,11 +71,11 @@ pub fn Step.is_told_as(self, manner: Manner) -> Bool {
   @belief is :told(reason) and reason.manner == manner
 }
 
-// The words of the last reason that was forgotten, and when, unless a new one has been given since.
-pub fn Step.forgotten_words(self) -> (Text, Int)? {
+// The last reason that was forgotten, and when, unless a new one has been given since.
+pub fn Step.forgotten_reason(self) -> (Reason, Int)? {
   for _, dated in reverse @history {
     if dated.change is :remedied(:tell(_)) { return none }
-    if dated.change is :forgot(reason) { return (reason.bare_words(), dated.year) }
+    if dated.change is :forgot(reason) { return (reason, dated.year) }
   }
 
   none

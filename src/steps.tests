@@ -125,27 +125,19 @@ type Turn = remedy(Remedy) | century
 
 test "the only words to be forgotten are the last that were given" (turns: List<Turn>, seed: Int) {
   var step = step_of(:ring_bell, belief: told(:explanation)), rng = random.new(seed)
-  var last_given = "it matters"
+  var last_given = Reason { manner: :explanation, words: "it matters" }
   supplies = Supplies()
   for year, turn in turns {
     match turn {
       :remedy(remedy) => {
         step.apply(remedy, year, supplies)
-        if remedy is :tell(reason) { last_given = reason.bare_words() }
+        if remedy is :tell(reason) { last_given = reason }
       }
       :century => for _ in 0..10 { step.age(Times { year, supplies }, edit rng) }
     }
 
-    if step.forgotten_words() is some((words, _)) {
-      expect words == last_given and step.belief is not :told(_)
+    if step.forgotten_reason() is some((forgotten, _)) {
+      expect forgotten == last_given and step.belief is not :told(_)
     }
   }
-}
-
-test "a song or a warning that begins because of leaves all of its words to be chanted" {
-  reason = Reason { manner: each(Manner.song, :warning), words: "because of the rot" }
-  act = Act { action: :salt, material: :salt }
-  var step = Step { act, origin: :lesson(0, 0), belief: :habit }
-  step.record(5, :forgot(reason))
-  expect step.forgotten_words() == ("because of the rot", 5)
 }
