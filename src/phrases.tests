@@ -1,4 +1,4 @@
-// How the player's own words are trimmed, and how they're repeated.
+// How the player's own words are repeated. trimming.tests has what's kept of them.
 import ./acts { Act }
 import ./chants
 import ./helpers { Player }
