@@ -27,10 +27,17 @@ pub fn SaveFile.open(name: Str) -> SaveFile {
   SaveFile { name, contents: read_save(path_of(name)) else fail NotASave {} }
 }
 
+pub fn SaveFile.replace(edit self, take contents: List<u8>) { @write(@name, contents) }
+
+// `name` is one that the file `is_called`. If the write fails, the file keeps the name that it had.
+pub fn SaveFile.replace_and_take_name(edit self, name: Str, take contents: List<u8>) {
+  @write(name, contents)
+  @name = name
+}
+
 // Writes the whole file or none of it. Fails with `changed` if it holds anything but what this game
-// left there. If it's gone, there's nothing to destroy, and it's made again. `name` is one that the
-// file `is_called`, and becomes its own if the write succeeds.
-pub fn SaveFile.replace(edit self, name: Str, take contents: List<u8>) {
+// left there. If it's gone, there's nothing to destroy, and it's made again.
+fn SaveFile.write(edit self, name: Str, take contents: List<u8>) {
   path = path_of(name)
   var was_ours = false
   io.update(path, max_bytes: max(@contents.size, contents.size), wait: patience, found => {
@@ -44,7 +51,7 @@ pub fn SaveFile.replace(edit self, name: Str, take contents: List<u8>) {
     fail e
   }
 
-  self = SaveFile { name, contents }
+  @contents = contents
 }
 
 // Whether the name leads to this file. A hard link doesn't, since a save would leave it behind.

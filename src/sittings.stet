@@ -25,15 +25,15 @@ pub fn Sitting.resume(name: Str) -> Sitting {
 // A deed is saved before its reply is returned.
 pub fn Sitting.answer(edit self, line: [u8]) -> Page {
   // Nothing is written but for a deed or a `save`, and nothing before the first `save`.
-  claim never uses files except [files.read, SaveFile.create, SaveFile.replace]
-  claim if SaveFile.create called or SaveFile.replace called {
+  claim never uses files except [files.read, SaveFile.create, SaveFile.write]
+  claim if SaveFile.create called or SaveFile.write called {
     (old @file is not none and @game.journal != old @game.journal)
       or commands.parse(line) returns some(:save(_))
   }
 
   // A deed is written in the game's file, or else the player is told.
   claim if old @file is not none and @game.journal != old @game.journal {
-    (any SaveFile.replace(_, name, contents) returned _ {
+    (any SaveFile.write(_, name, contents) returned _ {
       name == @file?.name and contents == saves.encode(@game.journal)
     }) or scenes.could_not_save called
   }
@@ -61,7 +61,7 @@ fn Sitting.file_to_resume(self) -> Text? {
 
 fn Sitting.save_deed(edit self, edit page: Page) {
   edit file = @file else return
-  file.replace(file.name, saves.encode(@game.journal)) catch _ {
+  file.replace(saves.encode(@game.journal)) catch _ {
     return scenes.could_not_save(edit page, file.name)
   }
 
@@ -74,7 +74,7 @@ fn Sitting.save(edit self, asked: Text?, edit page: Page) {
 
   // The player is only told that the game is saved under a name once it is.
   claim before scenes.saved(_, name) {
-    (any SaveFile.replace(_, written, contents) returned _ {
+    (any SaveFile.write(_, written, contents) returned _ {
       written == name and contents == saves.encode(old @game.journal)
     })
       or any SaveFile.create(written, contents) returned _ {
@@ -89,7 +89,9 @@ fn Sitting.save(edit self, asked: Text?, edit page: Page) {
   name = asked else @file?.name else return page.paragraph(refusals.message(:no_file_named))
   contents = saves.encode(@game.journal)
   if edit @file is some(file) and file.is_called(name) {
-    file.replace(name, contents) catch _ { return scenes.could_not_save(edit page, name) }
+    file.replace_and_take_name(name, contents) catch _ {
+      return scenes.could_not_save(edit page, name)
+    }
   } else {
     @file = SaveFile.create(name, contents) catch e {
       if e.reason == :exists { return scenes.name_taken(edit page, name) }
