@@ -8,12 +8,13 @@ import ./steps { Manner }
 import ./village { Centuries }
 
 // A step's number is the one that's shown, and hasn't been checked. Empty words mean the usual
-// ones.
+// ones. A craft is none if the line names no known one, which is for the game to refuse, since even
+// that ends a watch.
 pub type Command =
   | help
   | look
-  | teach(Craft)
-  | watch(Craft)
+  | teach(Craft?)
+  | watch(Craft?)
   | ask_about_custom
   | ask(number: Int)
   | trace(number: Int)
@@ -92,12 +93,12 @@ fn save(name: Str) -> Command {
 }
 
 // Takes "salting fish" as well as "fish".
-fn craft_in(text: Str) -> Craft {
+fn craft_in(text: Str) -> Craft? {
   for word in text.words() {
     if Craft.from_name(word.lower_ascii()) is some(craft) { return craft }
   }
 
-  fail Refusal.unknown_craft
+  none
 }
 
 // A number may be typed as it's listed, as in "drop 3.", or with a mark between it and a reason, as

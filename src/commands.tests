@@ -9,8 +9,10 @@ test "what isn't understood is refused" {
   expect parse("quit 3") fails :unknown_command
   expect parse("drop two") fails :unknown_step
   expect parse("drop 99999999999999999999") fails :unknown_step
-  expect parse("teach") fails :unknown_craft
-  expect parse("watch paint dry") fails :unknown_craft
+}
+
+test "a craft that isn't known is left for the game to refuse" {
+  expect parse("teach") == :teach(none) and parse("watch paint dry") == :watch(none)
 }
 
 test "a sleep lasts from 1 to 100 centuries" {

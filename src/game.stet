@@ -134,16 +134,12 @@ pub fn Game.answer(edit self, line: [u8]) -> Page {
     }
   }
 
-  claim if commands.parse(line) fails :unknown_craft { @watching is none }
-  claim if commands.parse(line) fails :unknown_centuries { @watching == old @watching }
-  claim commands.parse(line) returns some(_) or @watching is none or @watching == old @watching
+  claim commands.parse(line) returns some(_) or @watching == old @watching
 
   var page = Page()
   {
     if commands.parse(line) is some(command) { @obey(command, edit page) }
   } catch refusal {
-    // A watch or a lesson was asked for, though of no craft that's known.
-    if refusal == :unknown_craft { @watching = none }
     page.paragraph(refusals.message(refusal))
   }
 
@@ -153,6 +149,8 @@ pub fn Game.answer(edit self, line: [u8]) -> Page {
 fn Game.obey(edit self, command: Command, edit page: Page) {
   // Watching and asking change nothing in the village, not even its dice. Nor does a refusal.
   claim if only_looks(command) or fails { identical(@village, old @village) }
+
+  claim if command is :teach(none) | :watch(none) { fails }
 
   // Only a deed changes the village or goes in the journal, at its end.
   claim is_deed(command, old @draft is not none) or identical(@village, old @village)
@@ -222,7 +220,8 @@ fn Game.obey_on_shore(edit self, command: Command, edit page: Page) {
 
   match command {
     :look => scenes.shore(edit page, @village)
-    :teach(craft) => {
+    :teach(asked) => {
+      craft = asked else fail Refusal.unknown_craft
       if @village.refusal_to_teach(craft) is some(refusal) { fail refusal }
       draft = Lesson(craft, @village.supplies)
       if @village.customs.is_empty() { scenes.advice_on_lessons(edit page) }
@@ -233,7 +232,8 @@ fn Game.obey_on_shore(edit self, command: Command, edit page: Page) {
       scenes.lesson(edit page, draft)
       @draft = draft
     }
-    :watch(craft) => {
+    :watch(asked) => {
+      craft = asked else fail Refusal.unknown_craft
       index = @village.find(craft) else fail Refusal.not_taught
       festivals.watch(edit page, @village, @village.customs[index])
       scenes.options_at_ceremony(edit page, @village, @village.customs[index])
@@ -297,6 +297,7 @@ fn Game.obey_in_lesson(edit self, draft: Lesson, command: Command, edit page: Pa
       index = @village.find(draft.craft) else panic("the craft has just been taught")
       scenes.after_lesson(edit page, @village, @village.customs[index])
     }
+    :teach(none) | :watch(none) => fail Refusal.unknown_craft
     :cancel => {
       @draft = none
       scenes.shore(edit page, @village)

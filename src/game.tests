@@ -67,6 +67,8 @@ test "a curious player meets the same history as one who never looks" (
 
 test "a misspelled craft is refused as such even in a lesson, and leaves the lesson open" {
   var player = Player(1)
+  expect player.say(each("teach", "watch paint dry")) == refusals.message(:unknown_craft)
+
   draft = player.say("teach fish; sing 2")
   expect player.say(each("teach wel", "watch wel")) == refusals.message(:unknown_craft)
   expect player.say(each("teach well", "watch well")) == refusals.message(:lesson_open)
