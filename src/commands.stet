@@ -7,11 +7,14 @@ import ./refusals { Refusal }
 import ./steps { Manner }
 import ./village { Centuries }
 
+// What a line asks for. Only `play` concerns the game. The rest are the same at any time, and the
+// sitting answers them.
+pub type Request = play(Command) | help | save(file: Text?) | quit
+
 // A step's number is the one that's shown, and hasn't been checked. Empty words mean the usual
 // ones. A craft is none if the line names no known one, which is for the game to refuse, since even
 // that ends a watch.
 pub type Command =
-  | help
   | look
   | teach(Craft?)
   | watch(Craft?)
@@ -20,8 +23,6 @@ pub type Command =
   | trace(number: Int)
   | chronicle(is_whole: Bool)
   | sleep(Centuries)
-  | save(file: Text?)
-  | quit
   | give_reason(number: Int, manner: Manner, words: Text)
   | repair(number: Int)
   | drop(number: Int)
@@ -41,7 +42,7 @@ pub fn Command.step_number(self) -> Int? {
 }
 
 // Returns none for a blank line.
-pub fn parse(line: [u8]) -> Command? {
+pub fn parse(line: [u8]) -> Request? {
   text = tidied(line)
   if text.is_empty() { return none }
 
@@ -49,6 +50,14 @@ pub fn parse(line: [u8]) -> Command? {
   rest = after else ""
   match verb.lower_ascii() {
     "help" | "?" => :help
+    "save" => save(rest)
+    "quit" => alone(Request.quit, rest)
+    other => :play(command_of(other, rest))
+  }
+}
+
+fn command_of(verb: Str, rest: Str) -> Command {
+  match verb {
     "look" => :look
     "teach" => :teach(craft_in(rest))
     "watch" => :watch(craft_in(rest))
@@ -62,11 +71,9 @@ pub fn parse(line: [u8]) -> Command? {
     "drop" => :drop(number_in(rest))
     "use" => use_material(rest)
     "add" => :invent(phrases.step_words(rest) else fail Refusal.no_words)
-    "done" => alone(:done, rest)
-    "cancel" => alone(:cancel, rest)
+    "done" => alone(Command.done, rest)
+    "cancel" => alone(Command.cancel, rest)
     "sleep" => :sleep(if rest.is_empty() { 1 } else { centuries_in(rest) })
-    "save" => save(rest)
-    "quit" => alone(:quit, rest)
     else => fail Refusal.unknown_command
   }
 }
@@ -82,12 +89,12 @@ fn tidied(line: [u8]) -> Text {
 }
 
 // Something like "quit 3" was meant as another command, and these can't be taken back.
-fn alone(take command: Command, rest: Str) -> Command {
+fn alone<T>(take meaning: T, rest: Str) -> T {
   if not rest.is_empty() { fail Refusal.unknown_command }
-  command
+  meaning
 }
 
-fn save(name: Str) -> Command {
+fn save(name: Str) -> Request {
   if name.has(' ') { fail Refusal.no_file_named }
   if name.is_empty() { :save(none) } else { :save(name) }
 }

@@ -1,6 +1,12 @@
+// What a line asks of the game.
+pub fn command_in(line: Str) -> Command {
+  some(:play(command)) = parse(line) else panic("the line is for the game")
+  command
+}
+
 test "case and spacing don't matter" {
-  expect parse("  TEACH\tSalting  Fish ") == :teach(:fish)
-  expect parse("watch channel") == :watch(:channel)
+  expect command_in("  TEACH\tSalting  Fish ") == :teach(:fish)
+  expect command_in("watch channel") == :watch(:channel)
   expect parse(" \t") is none
 }
 
@@ -12,12 +18,12 @@ test "what isn't understood is refused" {
 }
 
 test "a craft that isn't known is left for the game to refuse" {
-  expect parse("teach") == :teach(none) and parse("watch paint dry") == :watch(none)
+  expect command_in("teach") == :teach(none) and command_in("watch paint dry") == :watch(none)
 }
 
 test "a sleep lasts from 1 to 100 centuries" {
-  expect parse("sleep") == :sleep(1) and parse(" SLEEP\t07 ") == :sleep(7)
-  for centuries in 1..=100 { expect parse("sleep {centuries}") == :sleep(centuries) }
+  expect command_in("sleep") == :sleep(1) and command_in(" SLEEP\t07 ") == :sleep(7)
+  for centuries in 1..=100 { expect command_in("sleep {centuries}") == :sleep(centuries) }
 
   rest = each("0", "101", "-1", "soon", "2 3", "3 centuries", "1.5", ".5", "3.", "+3", "1_0", "1e1")
   expect parse("sleep {rest}") fails :unknown_centuries
@@ -26,10 +32,10 @@ test "a sleep lasts from 1 to 100 centuries" {
 
 test "a material goes by any words that name only it" {
   material = each(Material.all)
-  expect parse("use 4 {material.label}") == :use_material(4, material)
-  expect parse("use 4 Kelp") == :use_material(4, :kelp_ash)
+  expect command_in("use 4 {material.label}") == :use_material(4, material)
+  expect command_in("use 4 Kelp") == :use_material(4, :kelp_ash)
   expect parse("use 4 bog") fails :unknown_material
-  expect parse("use 4") == :list_materials(4)
+  expect command_in("use 4") == :list_materials(4)
 }
 
 test "nothing unsafe to print gets through" (line: List<u8>) {
@@ -43,6 +49,6 @@ test "a file's name is one word, just as it was typed" {
 }
 
 test "a step's number can't be a question, or in quotes" {
-  expect parse("drop 3.") == :drop(3)
+  expect command_in("drop 3.") == :drop(3)
   expect parse(each("drop 3?", "drop 3…", "drop '3'")) fails :unknown_step
 }

@@ -1,4 +1,4 @@
-// Answers the player a line at a time. It uses no ports.
+// Carries out the player's commands. It uses no ports.
 import ./annals
 import ./commands { Command }
 import ./crafts { Craft }
@@ -16,7 +16,6 @@ import ./village { Village }
 pub type Game {
   pub readonly village: Village,
   pub readonly journal: Journal,
-  pub readonly is_over: Bool = false,
   draft: Lesson? = none,    // The lesson that's being prepared.
   watching: Craft? = none,  // The ceremony that step numbers refer to, outside a lesson.
 }
@@ -26,7 +25,8 @@ pub type Game {
   // The journal accounts for everything in the village, even its dice.
   claim identical(outcome(@journal.seed, @journal.deeds), @village)
 
-  // No line takes anything back: the village is never swapped for another, or for an earlier one.
+  // No command takes anything back: the village is never swapped for another, or for an earlier
+  // one.
   claim every method {
     @village.seed == old @village.seed and (old @village).chronicle.is_prefix_of(@village.chronicle)
   }
@@ -56,41 +56,46 @@ pub fn Game.reopening(self) -> Page {
   page
 }
 
-pub fn Game.answer(edit self, line: [u8]) -> Page {
+// Fails with a Refusal.
+pub fn Game.obey(edit self, command: Command, edit page: Page) {
   // Only a deed changes anything in the village, even its dice. Preparing a lesson isn't one.
-  claim if commands.parse(line) returns some(command) {
-    is_deed(command, old @draft is not none) or identical(@village, old @village)
-  }
+  claim is_deed(command, old @draft is not none) or identical(@village, old @village)
 
   // Only a deed goes in the journal, at its end.
   claim @journal == old @journal
-    or (commands.parse(line) returns some(command)
+    or (succeeds
       and is_deed(command, old @draft is not none)
       and @journal.deeds.size == old @journal.deeds.size + 1
       and (old @journal).deeds.is_prefix_of(@journal.deeds))
 
   // Looking leaves a lesson that's being prepared alone too, and cancelling throws it away.
-  claim if commands.parse(line) returns some(command) {
-    (if only_looks(command) { @draft == old @draft }) and if command == :cancel { @draft is none }
-  }
+  claim if only_looks(command) { @draft == old @draft }
+  claim if command == :cancel { @draft is none }
 
-  // A line that's blank, isn't understood or is refused changes neither.
-  claim Game.obey returned _ or (identical(@village, old @village) and @draft == old @draft)
+  // A command that's refused changes neither.
+  claim if fails { identical(@village, old @village) and @draft == old @draft }
+  claim if command is :teach(none) | :watch(none) { fails }
 
   // Time passes only in sleep, and by just the centuries that were asked for.
-  claim if commands.parse(line) returns some(command) {
-    @village.year
-      == old @village.year
-        + if command is :sleep(centuries) and old @draft is none { 100 * centuries } else { 0 }
-  }
+  claim @village.year
+    == old @village.year
+      + if command is :sleep(centuries) and old @draft is none { 100 * centuries } else { 0 }
 
   // `chronicle` reads from the day that the player last went under.
   claim @village.last_visit
     == if @village.year == old @village.year { old @village.last_visit } else { old @village.year }
   claim before annals.read_out(_, village, since_year) {
-    if commands.parse(line) returns some(:chronicle(is_whole)) {
+    if command is :chronicle(is_whole) {
       since_year == if is_whole { 0 } else { village.last_visit }
     }
+  }
+
+  // When time passes, each custom notes how the player left it.
+  claim if @village.year != old @village.year {
+    @village.customs.size == (old @village).customs.size
+      and every index, left in old @village.customs {
+        @village.customs[index].as_left == left.steps.map(step => step.act)
+      }
   }
 
   // A step that was performed when the player left is listed, just once, on the next visit.
@@ -115,64 +120,21 @@ pub fn Game.answer(edit self, line: [u8]) -> Page {
 
   // The remedy is the one that was asked for, and it goes to the step that has that number.
   claim before Village.tend(village, index, step_index, remedy) {
-    if commands.parse(line) returns some(command) {
-      asks_for(command, remedy)
-        and command.step_number() is some(number)
-        and if festivals.program(village, village.customs[index]) returns shown {
-          shown.get(number - 1) == step_index
-        }
-    }
+    asks_for(command, remedy)
+      and command.step_number() is some(number)
+      and if festivals.program(village, village.customs[index]) returns shown {
+        shown.get(number - 1) == step_index
+      }
   }
 
   // Asking for another list of steps ends the watch, even if that's refused. So a number that's
   // meant for one list never lands on an earlier one.
-  claim if commands.parse(line) returns some(command) and @watching is some(craft) {
+  claim if @watching is some(craft) {
     match command {
       :watch(asked) => craft == asked
       :teach(_) | :sleep(_) => false
       else => old @watching == craft
     }
-  }
-
-  claim commands.parse(line) returns some(_) or @watching == old @watching
-
-  var page = Page()
-  {
-    if commands.parse(line) is some(command) { @obey(command, edit page) }
-  } catch refusal {
-    page.paragraph(refusals.message(refusal))
-  }
-
-  page
-}
-
-fn Game.obey(edit self, command: Command, edit page: Page) {
-  // Watching and asking change nothing in the village, not even its dice. Nor does a refusal.
-  claim if only_looks(command) or fails { identical(@village, old @village) }
-
-  claim if command is :teach(none) | :watch(none) { fails }
-
-  // Only a deed changes the village or goes in the journal, at its end.
-  claim is_deed(command, old @draft is not none) or identical(@village, old @village)
-  claim @journal == old @journal
-    or (succeeds
-      and is_deed(command, old @draft is not none)
-      and @journal.deeds.size == old @journal.deeds.size + 1
-      and (old @journal).deeds.is_prefix_of(@journal.deeds))
-
-  // When time passes, each custom notes how the player left it.
-  claim if @village.year != old @village.year {
-    @village.customs.size == (old @village).customs.size
-      and every index, left in old @village.customs {
-        @village.customs[index].as_left == left.steps.map(step => step.act)
-      }
-  }
-
-  if command == :help { return scenes.help(edit page) }
-  if command is :save(_) { return }  // The sitting answers that, since it has the file.
-  if command == :quit {
-    @is_over = true
-    return scenes.farewell(edit page, @village)
   }
 
   if @draft is some(draft) {
@@ -201,15 +163,13 @@ spec fn asks_for(command: Command, remedy: Remedy) -> Bool {
 }
 
 spec fn only_looks(command: Command) -> Bool {
-  command is :help
-    | :look
+  command is :look
     | :watch(_)
     | :ask_about_custom
     | :ask(_)
     | :trace(_)
     | :chronicle(_)
     | :list_materials(_)
-    | :save(_)
 }
 
 fn Game.obey_on_shore(edit self, command: Command, edit page: Page) {

@@ -34,7 +34,7 @@ fn main() -> u8 {
 
   show(if options.resume is none { sitting.game.opening() } else { sitting.game.reopening() })
 
-  while not sitting.game.is_over {
+  while not sitting.is_over {
     line = io.read_stdin_line(system.no_limit) catch e { return io.report(1, "hundred-years: {e}") }
     show(if line is some(typed) { sitting.answer(typed) } else { sitting.answer("quit") })
   }

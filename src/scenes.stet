@@ -208,7 +208,8 @@ pub fn could_not_save(edit page: Page, file: Str) {
 // A name from the command line could otherwise steer the terminal.
 fn shown(file: Str) -> Text { printf.replace_control_chars(file) }
 
-pub fn farewell(edit page: Page, village: Village) {
+// `file` is the one that has this very day, if any does.
+pub fn farewell(edit page: Page, village: Village, file: Text?) {
   page.heading("What you leave behind")
   page.item(
     "",
@@ -216,10 +217,7 @@ pub fn farewell(edit page: Page, village: Village) {
   )
   page.gap()
   for custom in village.customs { page.item(label(custom.craft), legacy(village, custom)) }
-}
 
-// The farewell's last paragraph. `file` is the one that has this very day, if any does.
-pub fn way_back(edit page: Page, village: Village, file: Text?) {
   page.paragraph(
     if file is some(name) {
       "The island goes down. To come back to this day, start with --resume {shown(name)}."

@@ -1,14 +1,15 @@
 // One run of the program: a game, and the file that it's kept in, if it has one.
-import ./commands
+import ./commands { Command }
 import ./game { Game }
 import ./page { Page }
-import ./refusals
+import ./refusals { Refusal }
 import ./save_files { NotASave, SaveFile }
 import ./saves
 import ./scenes
 
 pub type Sitting {
   pub readonly game: Game,
+  pub readonly is_over: Bool = false,
   file: SaveFile? = none,
   saved_deeds: Size = 0,  // How many of the game's deeds are in the file.
 }
@@ -24,6 +25,18 @@ pub fn Sitting.resume(name: Str) -> Sitting {
 
 // A deed is saved before its reply is returned.
 pub fn Sitting.answer(edit self, line: [u8]) -> Page {
+  // The game obeys the line's command, once, and nothing else changes it. So a line that's blank or
+  // isn't understood doesn't, and nor do `help`, `save` and `quit`.
+  claim if commands.parse(line) returns some(:play(_)) { Game.obey called }
+  claim Game.obey.calls.size <= 1
+  claim before Game.obey(game, command, _) {
+    identical(game, old @game) and commands.parse(line) returns some(:play(command))
+  }
+
+  claim every Game.obey(game, _, _) returned _ { identical(@game, game) }
+  claim every Game.obey(game, _, _) failed _ { identical(@game, game) }
+  claim Game.obey called or identical(@game, old @game)
+
   // Nothing is written but for a deed or a `save`, and nothing before the first `save`.
   claim never uses files except [files.read, SaveFile.create, SaveFile.write]
   claim if SaveFile.create called or SaveFile.write called {
@@ -42,15 +55,31 @@ pub fn Sitting.answer(edit self, line: [u8]) -> Page {
   claim every scenes.saved(_, name) returned _ { @file?.name == name }
   claim scenes.saved called or @file?.name == old @file?.name
 
-  earlier_deeds = @game.journal.deeds.size
-  var page = @game.answer(line)
-  if @game.journal.deeds.size > earlier_deeds { @save_deed(edit page) }
+  var page = Page()
+  {
+    match commands.parse(line) {
+      some(:play(command)) => @play(command, edit page)
+      some(:help) => scenes.help(edit page)
+      some(:save(name)) => @save(name, edit page)
+      some(:quit) => @quit(edit page)
+      none => {}
+    }
+  } catch refusal {
+    page.paragraph(refusals.message(refusal))
+  }
 
-  // The game has already answered a line that can't be understood.
-  command = commands.parse(line) catch _ { none }
-  if command is some(:save(name)) { @save(name, edit page) }
-  if @game.is_over { scenes.way_back(edit page, @game.village, @file_to_resume()) }
   page
+}
+
+fn Sitting.play(edit self, command: Command, edit page: Page) {
+  earlier_deeds = @game.journal.deeds.size
+  @game.obey(command, edit page)
+  if @game.journal.deeds.size > earlier_deeds { @save_deed(edit page) }
+}
+
+fn Sitting.quit(edit self, edit page: Page) {
+  @is_over = true
+  scenes.farewell(edit page, @game.village, @file_to_resume())
 }
 
 // The game's file, if it would open on this very day.
@@ -86,7 +115,7 @@ fn Sitting.save(edit self, asked: Text?, edit page: Page) {
   claim every scenes.saved(_, name) returned _ { @file?.name == name }
   claim scenes.saved called or @file?.name == old @file?.name
 
-  name = asked else @file?.name else return page.paragraph(refusals.message(:no_file_named))
+  name = asked else @file?.name else fail Refusal.no_file_named
   contents = saves.encode(@game.journal)
   if edit @file is some(file) and file.is_called(name) {
     file.replace_and_take_name(name, contents) catch _ {

@@ -1,14 +1,14 @@
 // What's kept of the words that the player types. phrases.tests has how they're repeated.
-import ./commands { Command, parse }
+import ./commands { Command, command_in, parse }
 import ./phrases
 import ./steps { Manner, Reason }
 
 test "the player's words are kept, without their wrapping" {
-  expect parse("explain 2 Because Rot hides there.")
+  expect command_in("explain 2 Because Rot hides there.")
     == :give_reason(2, :explanation, "Rot hides there")
-  expect parse("sing 2: \"Hey, ho!\"") == :give_reason(2, :song, "Hey, ho")
-  expect parse("warn 2") == :give_reason(2, :warning, "")
-  expect parse("add Bow to Émile\u{1b}.") == :invent("bow to Émile")
+  expect command_in("sing 2: \"Hey, ho!\"") == :give_reason(2, :song, "Hey, ho")
+  expect command_in("warn 2") == :give_reason(2, :warning, "")
+  expect command_in("add Bow to Émile\u{1b}.") == :invent("bow to Émile")
   expect parse("add ...") fails :no_words
 }
 
@@ -22,7 +22,7 @@ test "the player's words aren't turned into something else" {
     ("add BOW LOW", :invent("BOW LOW")),
   ]
   (line, command) = each(cases)
-  expect parse(line) == command
+  expect command_in(line) == command
 }
 
 // Words that a player might use, and that the game might take for wrapping.
@@ -44,9 +44,9 @@ test "a reason or a step is read back word for word" (first: Word, second: Word,
     ("warn", "or else {if first is :or_else | :lest { after_joiner } else { typed }}"),
     ("sing", "and sing: \"{typed}\""),
   )
-  :give_reason(_, manner, words) = parse("{verb} 1 {typed}") else panic("it's a reason")
+  :give_reason(_, manner, words) = command_in("{verb} 1 {typed}") else panic("it's a reason")
   expect phrases.clause(Reason { manner, words }) == expected
-  expect parse("add {typed}") == :invent(typed)
+  expect command_in("add {typed}") == :invent(typed)
 }
 
 test "punctuation doesn't double a joiner, a quote or the mark at the end" {
@@ -63,7 +63,7 @@ test "punctuation doesn't double a joiner, a quote or the mark at the end" {
     ("add ‘Bow to the gulls’", :invent("bow to the gulls")),
   ]
   (line, command) = each(cases)
-  expect parse(line) == command
+  expect command_in(line) == command
 }
 
 table Mark    | typed: Str {
@@ -113,8 +113,8 @@ test "however my words are wrapped, just the words are kept" (
     ("sing", :song, ""),
   )
   lead = each("", joiner + separator.typed)
-  expect parse("{verb} 1 {outer.around(lead + wrapped)}") == :give_reason(1, manner, words)
-  expect parse("add {outer.around(wrapped)}") == :invent(words)
+  expect command_in("{verb} 1 {outer.around(lead + wrapped)}") == :give_reason(1, manner, words)
+  expect command_in("add {outer.around(wrapped)}") == :invent(words)
 }
 
 test "quotes stay if the same one comes inside, unless it's an apostrophe between letters" {
@@ -125,13 +125,13 @@ test "quotes stay if the same one comes inside, unless it's an apostrophe betwee
   inside = "{left}{inner}{right}"
   whole = "{quotes.opening}{inside}{quotes.closing}"
   is_apostrophe = quotes.has_apostrophe and not inside.has(' ') and left != "9"
-  expect parse("sing 1 {whole}!")
+  expect command_in("sing 1 {whole}!")
     == :give_reason(1, :song, if is_apostrophe { inside } else { whole })
 }
 
 test "quotes that aren't a pair around the whole stay" {
   words = each(`"`, "'tis so", "the crabs'", `"hey'`, `“hey"`, "”hey“", `say "hey"`, "‘a’ or ‘b’")
-  expect parse("sing 1 {words}.") == :give_reason(1, :song, words)
+  expect command_in("sing 1 {words}.") == :give_reason(1, :song, words)
 }
 
 test "a joiner ends at any punctuation, and not in the middle of a word" {
@@ -145,5 +145,5 @@ test "a joiner ends at any punctuation, and not in the middle of a word" {
     ("because2", "because2"),
   ]
   (words, kept) = each(cases)
-  expect parse("explain 1 {words}") == :give_reason(1, :explanation, kept)
+  expect command_in("explain 1 {words}") == :give_reason(1, :explanation, kept)
 }
