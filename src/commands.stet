@@ -32,15 +32,6 @@ pub type Command =
   | done
   | cancel
 
-pub fn Command.step_number(self) -> Int? {
-  match self {
-    :ask(number) | :trace(number) | :repair(number) | :drop(number) | :list_materials(number) =>
-      number
-    :give_reason(number, _, _) | :use_material(number, _) => number
-    else => none
-  }
-}
-
 // Returns none for a blank line.
 pub fn parse(line: [u8]) -> Request? {
   text = tidied(line)

@@ -2,6 +2,7 @@
 import ./annals
 import ./commands { Command }
 import ./crafts { Craft }
+import ./customs { Custom }
 import ./journals { Deed, Journal, outcome }
 import ./keepers
 import ./lessons { Lesson }
@@ -10,7 +11,7 @@ import ./materials { Supplies }
 import ./page { Page }
 import ./refusals { Refusal }
 import ./scenes
-import ./steps { Remedy }
+import ./steps { Remedy, Step }
 import ./village { Village }
 
 pub type Game {
@@ -121,7 +122,7 @@ pub fn Game.obey(edit self, command: Command, edit page: Page) {
   // The remedy is the one that was asked for, and it goes to the step that has that number.
   claim before Village.tend(village, index, step_index, remedy) {
     asks_for(command, remedy)
-      and command.step_number() is some(number)
+      and command is :give_reason(number, _, _) | :repair(number) | :drop(number)
       and if festivals.program(village, village.customs[index]) returns shown {
         shown.get(number - 1) == step_index
       }
@@ -180,25 +181,8 @@ fn Game.obey_on_shore(edit self, command: Command, edit page: Page) {
 
   match command {
     :look => scenes.shore(edit page, @village)
-    :teach(asked) => {
-      craft = asked else fail Refusal.unknown_craft
-      if @village.refusal_to_teach(craft) is some(refusal) { fail refusal }
-      draft = Lesson(craft, @village.supplies)
-      if @village.customs.is_empty() { scenes.advice_on_lessons(edit page) }
-      if @village.find(craft) is some(index) {
-        scenes.caution_on_reteaching(edit page, @village, @village.customs[index])
-      }
-
-      scenes.lesson(edit page, draft)
-      @draft = draft
-    }
-    :watch(asked) => {
-      craft = asked else fail Refusal.unknown_craft
-      index = @village.find(craft) else fail Refusal.not_taught
-      festivals.watch(edit page, @village, @village.customs[index])
-      scenes.options_at_ceremony(edit page, @village, @village.customs[index])
-      @watching = craft
-    }
+    :teach(craft) => @begin_lesson(craft else fail Refusal.unknown_craft, edit page)
+    :watch(craft) => @watch(craft else fail Refusal.unknown_craft, edit page)
     :chronicle(is_whole) =>
       annals.read_out(edit page, @village, if is_whole { 0 } else { @village.last_visit })
     :sleep(centuries) => {
@@ -206,37 +190,67 @@ fn Game.obey_on_shore(edit self, command: Command, edit page: Page) {
       @carry_out(if centuries == 1 { :sleep } else { :long_sleep(centuries) })
       scenes.arrival(edit page, @village, earlier_households)
     }
+    :ask_about_custom => keepers.ask_about_custom(edit page, @village, @village.customs[@watched()])
+    :ask(number) => {
+      (custom, step) = @step_at(number)
+      keepers.ask_about_step(edit page, @village, custom, step)
+    }
+    :trace(number) => annals.trace_descent(edit page, @village, @step_at(number).1)
+    :give_reason(number, manner, words) => {
+      (custom, step) = @step_at(number)
+      reason = lessons.reason_for(custom.craft, step.act.action, manner, words)
+      @tend(number, :tell(reason), edit page)
+    }
+    :repair(number) => @tend(number, :repair, edit page)
+    :drop(number) => @tend(number, :drop, edit page)
     :list_materials(_) | :use_material(..) | :invent(_) | :done | :cancel =>
       fail Refusal.no_lesson_open
-    else => {
-      craft = @watching else fail Refusal.not_watching
-      @obey_at_ceremony(
-        @village.find(craft) else panic("no custom is ever removed"),
-        command,
-        edit page,
-      )
-    }
   }
 }
 
-fn Game.obey_at_ceremony(edit self, index: Size, command: Command, edit page: Page) {
-  custom = @village.customs[index]
-  if command == :ask_about_custom { return keepers.ask_about_custom(edit page, @village, custom) }
+fn Game.begin_lesson(edit self, craft: Craft, edit page: Page) {
+  proved require @watching is none
 
-  program = festivals.program(@village, custom)
-  number = command.step_number() else fail Refusal.no_lesson_open
-  step_index = program[index_of(number, program.size)]
-  step = custom.steps[step_index]
-  remedy: Remedy = match command {
-    :ask(_) => return keepers.ask_about_step(edit page, @village, custom, step)
-    :trace(_) => return annals.trace_descent(edit page, @village, step)
-    :give_reason(_, manner, words) =>
-      :tell(lessons.reason_for(custom.craft, step.act.action, manner, words))
-    :repair(_) => :repair
-    :drop(_) => :drop
-    else => fail Refusal.no_lesson_open
+  if @village.refusal_to_teach(craft) is some(refusal) { fail refusal }
+  draft = Lesson(craft, @village.supplies)
+  if @village.customs.is_empty() { scenes.advice_on_lessons(edit page) }
+  if @village.find(craft) is some(index) {
+    scenes.caution_on_reteaching(edit page, @village, @village.customs[index])
   }
 
+  scenes.lesson(edit page, draft)
+  @draft = draft
+}
+
+fn Game.watch(edit self, craft: Craft, edit page: Page) {
+  proved require @draft is none
+
+  index = @village.find(craft) else fail Refusal.not_taught
+  festivals.watch(edit page, @village, @village.customs[index])
+  scenes.options_at_ceremony(edit page, @village, @village.customs[index])
+  @watching = craft
+}
+
+// The index of the custom that's being watched.
+fn Game.watched(self) -> Size {
+  craft = @watching else fail Refusal.not_watching
+  @village.find(craft) else panic("no custom is ever removed")
+}
+
+// The index of the custom that's being watched, and of its step that's listed under the number.
+fn Game.find_step(self, number: Int) -> (Size, Size) {
+  index = @watched()
+  listed = festivals.program(@village, @village.customs[index])
+  (index, listed[index_of(number, listed.size)])
+}
+
+fn Game.step_at(self, number: Int) -> (read Custom, read Step) {
+  (index, step_index) = @find_step(number)
+  (@village.customs[index], @village.customs[index].steps[step_index])
+}
+
+fn Game.tend(edit self, number: Int, remedy: Remedy, edit page: Page) {
+  (index, step_index) = @find_step(number)
   @carry_out(:tend(index, step_index, remedy))
   scenes.after_remedy(edit page, @village, @village.customs[index], step_index, remedy)
 }
