@@ -10,52 +10,18 @@ import ./phrases
 import ./steps { Step }
 import ./village { Village }
 
-pub fn watch(edit page: Page, village: Village, custom: Custom) {
+// `listed` has the indexes of the steps to show, in order.
+pub fn watch(edit page: Page, village: Village, custom: Custom, listed: [Size]) {
   page.heading(title(village, custom))
   page.item("", introduction(village, custom))
   page.gap()
-  for place, index in program(village, custom) {
+  for place, index in listed {
     step = custom.steps[index]
     page.numbered(place + 1, performance(village, step))
     if utterance(step, village.year) is some(words) { page.item("       ", words) }
   }
 
   page.paragraph(verdict(custom))
-}
-
-// The indexes of the steps that the player is shown, in the order of the ceremony. A lost step is
-// shown only if the player taught it, left it being performed on the last visit, or stopped it
-// today.
-pub fn program(village: Village, custom: Custom) -> List<Size> {
-  claim every index, act in custom.as_left {
-    if index < custom.steps.size and act.scale != :lost {
-      result.count(listed => listed == index) == 1
-    }
-  }
-
-  var shown = List<Size>()
-  for index, step in custom.steps {
-    invariant every listed in shown { listed < index }
-
-    if step.act.is_performed()
-        or step.origin is :lesson(..)
-        or custom.was_left_performing(index)
-        or has_changed_today(village, step) {
-      shown.push(index)
-    }
-  }
-
-  shown.sorted_by(index => match village.incident_behind(custom.steps[index]) {
-    some((incident, _)) if incident.opens => 0
-    none => 1
-    some(_) => 2
-  })
-}
-
-// A step that the player stopped today stays listed, so that the numbers don't shift during a
-// visit.
-fn has_changed_today(village: Village, step: Step) -> Bool {
-  step.history.last()?.year == village.year
 }
 
 pub fn title(village: Village, custom: Custom) -> Text {

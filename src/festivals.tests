@@ -1,11 +1,12 @@
 import ./acts
 import ./helpers { Player, taught, text_of }
 import ./lessons { Lesson }
+import ./listings
 import ./steps { Reason, Remedy }
 
 fn watched(village: Village, custom: Custom) -> Text {
   var page = Page()
-  watch(edit page, village, custom)
+  watch(edit page, village, custom, listings.listed_steps(village, custom))
   text_of(page)
 }
 

@@ -3,10 +3,11 @@ import ./annals
 import ./commands { Command }
 import ./crafts { Craft }
 import ./customs { Custom }
+import ./festivals
 import ./journals { Deed, Journal, outcome }
 import ./keepers
 import ./lessons { Lesson }
-import ./festivals
+import ./listings
 import ./materials { Supplies }
 import ./page { Page }
 import ./refusals { Refusal }
@@ -102,7 +103,7 @@ pub fn Game.obey(edit self, command: Command, edit page: Page) {
   // A step that was performed when the player left is listed, just once, on the next visit.
   claim if @village.year != old @village.year {
     every index, left in old @village.customs {
-      if festivals.program(@village, @village.customs[index]) returns shown {
+      if listings.listed_steps(@village, @village.customs[index]) returns shown {
         every position, step in left.steps {
           if step.act.scale != :lost {
             shown.count(listed => listed == position) == 1
@@ -123,7 +124,7 @@ pub fn Game.obey(edit self, command: Command, edit page: Page) {
   claim before Village.tend(village, index, step_index, remedy) {
     asks_for(command, remedy)
       and command is :give_reason(number, _, _) | :repair(number) | :drop(number)
-      and if festivals.program(village, village.customs[index]) returns shown {
+      and if listings.listed_steps(village, village.customs[index]) returns shown {
         shown.get(number - 1) == step_index
       }
   }
@@ -226,7 +227,8 @@ fn Game.watch(edit self, craft: Craft, edit page: Page) {
   proved require @draft is none
 
   index = @village.find(craft) else fail Refusal.not_taught
-  festivals.watch(edit page, @village, @village.customs[index])
+  listed = listings.listed_steps(@village, @village.customs[index])
+  festivals.watch(edit page, @village, @village.customs[index], listed)
   scenes.options_at_ceremony(edit page, @village, @village.customs[index])
   @watching = craft
 }
@@ -240,7 +242,7 @@ fn Game.watched(self) -> Size {
 // The index of the custom that's being watched, and of its step that's listed under the number.
 fn Game.find_step(self, number: Int) -> (Size, Size) {
   index = @watched()
-  listed = festivals.program(@village, @village.customs[index])
+  listed = listings.listed_steps(@village, @village.customs[index])
   (index, listed[index_of(number, listed.size)])
 }
 

@@ -1,15 +1,12 @@
-// Which of a ceremony's steps are listed, and in what order.
 import random
 import ./crafts { Action, Craft }
-import ./customs { Custom }
-import ./festivals { program }
 import ./helpers { Player, taught }
 import ./steps { Remedy }
 
 test "every step that's performed is shown once, and the taught ones keep their order" {
   village = taught(:fish, each(0..30), centuries: 6)
   custom = village.customs[0]
-  shown = program(village, custom)
+  shown = listed_steps(village, custom)
   for index, step in custom.steps {
     if step.act.is_performed() { expect shown.count(each => each == index) == 1 }
   }
@@ -25,7 +22,7 @@ test "an incident's step opens the ceremony or ends it, and is listed once more 
       last_seen = copy village.customs[0].steps
       village.pass_century()
       custom = village.customs[0]
-      shown = program(village, custom)
+      shown = listed_steps(village, custom)
       for index, step in custom.steps {
         (incident, _) = village.incident_behind(step) else continue
         was_there = last_seen.any(seen => seen.origin == step.origin and seen.act.is_performed())
@@ -62,7 +59,7 @@ test "a visit lists what's taught, performed or was performed on leaving, once a
       left = copy village.customs[0]
       village.pass_century()
       custom = copy village.customs[0]
-      shown = program(village, custom)
+      shown = listed_steps(village, custom)
       actions = shown.map(index => custom.steps[index].act.action)
       check_listed(actions, left, custom)
 
@@ -83,7 +80,7 @@ test "a visit lists what's taught, performed or was performed on leaving, once a
       if rng.below(4) == 0 {
         remedy = [Remedy.repair, :drop][rng.below(2)]
         village.tend(0, shown[rng.below(shown.size)], remedy) catch _ {}
-        expect program(village, village.customs[0]) == shown
+        expect listed_steps(village, village.customs[0]) == shown
       }
     }
   }
@@ -103,7 +100,7 @@ test "after a long sleep, the lost steps that are listed are those that the play
       village.pass_centuries(centuries)
 
       custom = village.customs[0]
-      actions = program(village, custom).map(index => custom.steps[index].act.action)
+      actions = listed_steps(village, custom).map(index => custom.steps[index].act.action)
       check_listed(actions, left, custom)
 
       // These are the steps that a visit in the century before would have made a difference to.

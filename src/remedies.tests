@@ -1,9 +1,9 @@
 // The one chance with each ceremony, and what a remedy does with it.
 import ./acts { Act }
 import ./customs { Custom }
-import ./festivals
 import ./helpers { Player }
 import ./lessons { Lesson }
+import ./listings
 import ./materials { Supplies }
 import ./refusals
 import ./steps { Reason, Remedy }
@@ -85,13 +85,13 @@ test "a remedy lands on the step with that number, and the numbers hold for the 
   var player = Player(each(0..8))
   _ = player.say("teach fish; done" + "; sleep".repeat(6) + "; watch fish")
   before = copy player.village().customs[0]
-  shown = festivals.program(player.village(), before)
+  shown = listings.listed_steps(player.village(), before)
   verb = each("repair", "explain", "drop")
   for place, index in shown {
     var played = copy player
     _ = played.say("{verb} {place + 1}")
     after = played.village().customs[0]
-    expect festivals.program(played.village(), after) == shown
+    expect listings.listed_steps(played.village(), after) == shown
 
     act = before.steps[index].act
     is_allowed = if verb == "repair" {
