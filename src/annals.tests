@@ -3,7 +3,6 @@ import ./acts { Act }
 import ./chronicle { check_against_chronicle }
 import ./customs { Custom }
 import ./helpers { Player, taught, text_of }
-import ./listings
 import ./moves { Order }
 import ./steps { Manner, Reason }
 
@@ -138,7 +137,7 @@ test "every step that's shown can be traced to the lesson or to an incident" (se
   _ = player.say("teach fish; add hop; done; sleep; sleep; sleep; sleep; watch fish")
   whole = player.say("chronicle all")
   custom = player.village().customs[0]
-  for place, index in listings.listed_steps(player.village(), custom) {
+  for place, index in player.listed_steps(0) {
     traced = player.say("trace {place + 1}")
     if player.village().incident_behind(custom.steps[index]) is some((incident, year)) {
       story = lore.of_incident(incident).story

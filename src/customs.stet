@@ -15,7 +15,6 @@ pub data Custom {
   steps: List<Step>,
   good_years: Int = 0,
   namesake: Action? = none,  // The step that people call the ceremony after.
-  as_left: List<Act> = [],   // How each of its steps was done when the player last went under.
 }
 
 // `entry` is the lesson's place in the chronicle.
@@ -106,11 +105,6 @@ pub fn Custom.performs(self, action: Action) -> Bool {
   @steps.any(step => step.act.action == action and step.act.is_performed())
 }
 
-// Whether the step at `index` was performed when the player last went under.
-pub fn Custom.was_left_performing(self, index: Size) -> Bool {
-  @as_left.get(index) is some(act) and act.is_performed()
-}
-
 // Starts repeating the incident that's at `entry` in the chronicle. If the same incident left a
 // step that has been lost, the new one takes its place.
 pub fn Custom.adopt(edit self, incident: Incident, entry: Size) {
@@ -162,4 +156,10 @@ pub spec fn keeps_taught_steps(earlier: Custom, later: Custom) -> Bool {
   later.steps.size >= earlier.steps.size and every index, step in earlier.steps {
     if step.origin is :lesson(..) { is_later_form(step, later.steps[index]) }
   }
+}
+
+// Whatever befalls a step, its place in the custom is for that same action.
+pub spec fn keeps_places(earlier: Custom, later: Custom) -> Bool {
+  later.steps.size >= earlier.steps.size
+    and every index, step in earlier.steps { later.steps[index].act.action == step.act.action }
 }

@@ -1,12 +1,12 @@
 import ./acts
 import ./helpers { Player, taught, text_of }
 import ./lessons { Lesson }
-import ./listings
 import ./steps { Reason, Remedy }
 
+// What's seen if all of the custom's steps are listed.
 fn watched(village: Village, custom: Custom) -> Text {
   var page = Page()
-  watch(edit page, village, custom, listings.listed_steps(village, custom))
+  watch(edit page, village, custom, List.filled_by(custom.steps.size, index => index))
   text_of(page)
 }
 

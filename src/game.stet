@@ -14,9 +14,11 @@ import ./refusals { Refusal }
 import ./scenes
 import ./steps { Remedy, Step }
 import ./village { Village }
+import ./visits { Visit, is_record_of }
 
 pub type Game {
   pub readonly village: Village,
+  pub readonly last_visit: Visit,
   pub readonly journal: Journal,
   draft: Lesson? = none,    // The lesson that's being prepared.
   watching: Craft? = none,  // The ceremony that step numbers refer to, outside a lesson.
@@ -24,8 +26,8 @@ pub type Game {
   // Step numbers refer to just one list at a time.
   claim @draft is none or @watching is none
 
-  // The journal accounts for everything in the village, even its dice.
-  claim identical(outcome(@journal.seed, @journal.deeds), @village)
+  // The journal accounts for everything in the village, even its dice, and for the last visit.
+  claim identical(outcome(@journal.seed, @journal.deeds), (@village, @last_visit))
 
   // No command takes anything back: the village is never swapped for another, or for an earlier
   // one.
@@ -33,17 +35,21 @@ pub type Game {
     @village.seed == old @village.seed and (old @village).chronicle.is_prefix_of(@village.chronicle)
   }
 
-pub fn Game.new(seed: Int) -> Game { Game { village: Village(seed), journal: Journal { seed } } }
+pub fn Game.new(seed: Int) -> Game {
+  village = Village(seed)
+  Game { last_visit: Visit(village), village, journal: Journal { seed } }
+}
 
 // The game as it stood after the journal's last deed, with no lesson open and no ceremony watched.
 pub fn Game.resumed(take journal: Journal) -> Game? {
-  Game { village: try journal.replayed(), journal }
+  (village, last_visit) = try journal.replayed()
+  Game { village, last_visit, journal }
 }
 
 // Any game comes back from its journal, just as it was but for an open lesson or a watch.
 pub proof fn comes_back_as_it_was(left: Game) {
   claim Game.resumed(left.journal) is some(game)
-    and identical(game, Game { village: left.village, journal: left.journal })
+    and identical(game, Game { ..left, draft: none, watching: none })
 }
 
 pub fn Game.opening(self) -> Page {
@@ -84,26 +90,22 @@ pub fn Game.obey(edit self, command: Command, edit page: Page) {
       + if command is :sleep(centuries) and old @draft is none { 100 * centuries } else { 0 }
 
   // `chronicle` reads from the day that the player last went under.
-  claim @village.last_visit
-    == if @village.year == old @village.year { old @village.last_visit } else { old @village.year }
-  claim before annals.read_out(_, village, since_year) {
-    if command is :chronicle(is_whole) {
-      since_year == if is_whole { 0 } else { village.last_visit }
-    }
+  claim if @village.year == old @village.year {
+    @last_visit == old @last_visit
+  } else {
+    is_record_of(@last_visit, old @village)
   }
 
-  // When time passes, each custom notes how the player left it.
-  claim if @village.year != old @village.year {
-    @village.customs.size == (old @village).customs.size
-      and every index, left in old @village.customs {
-        @village.customs[index].as_left == left.steps.map(step => step.act)
-      }
+  claim before annals.read_out(_, _, since_year) {
+    if command is :chronicle(is_whole) {
+      since_year == if is_whole { 0 } else { old @last_visit.year }
+    }
   }
 
   // A step that was performed when the player left is listed, just once, on the next visit.
   claim if @village.year != old @village.year {
     every index, left in old @village.customs {
-      if listings.listed_steps(@village, @village.customs[index]) returns shown {
+      if listings.listed_steps(@village, @last_visit, index) returns shown {
         every position, step in left.steps {
           if step.act.scale != :lost {
             shown.count(listed => listed == position) == 1
@@ -124,7 +126,7 @@ pub fn Game.obey(edit self, command: Command, edit page: Page) {
   claim before Village.tend(village, index, step_index, remedy) {
     asks_for(command, remedy)
       and command is :give_reason(number, _, _) | :repair(number) | :drop(number)
-      and if listings.listed_steps(village, village.customs[index]) returns shown {
+      and if listings.listed_steps(village, old @last_visit, index) returns shown {
         shown.get(number - 1) == step_index
       }
   }
@@ -185,11 +187,10 @@ fn Game.obey_on_shore(edit self, command: Command, edit page: Page) {
     :teach(craft) => @begin_lesson(craft else fail Refusal.unknown_craft, edit page)
     :watch(craft) => @watch(craft else fail Refusal.unknown_craft, edit page)
     :chronicle(is_whole) =>
-      annals.read_out(edit page, @village, if is_whole { 0 } else { @village.last_visit })
+      annals.read_out(edit page, @village, if is_whole { 0 } else { @last_visit.year })
     :sleep(centuries) => {
-      earlier_households = @village.households
-      @carry_out(if centuries == 1 { :sleep } else { :long_sleep(centuries) })
-      scenes.arrival(edit page, @village, earlier_households)
+      @carry_out(journals.sleep_for(centuries))
+      scenes.arrival(edit page, @village, @last_visit.households)
     }
     :ask_about_custom => keepers.ask_about_custom(edit page, @village, @village.customs[@watched()])
     :ask(number) => {
@@ -227,7 +228,7 @@ fn Game.watch(edit self, craft: Craft, edit page: Page) {
   proved require @draft is none
 
   index = @village.find(craft) else fail Refusal.not_taught
-  listed = listings.listed_steps(@village, @village.customs[index])
+  listed = listings.listed_steps(@village, @last_visit, index)
   festivals.watch(edit page, @village, @village.customs[index], listed)
   scenes.options_at_ceremony(edit page, @village, @village.customs[index])
   @watching = craft
@@ -242,7 +243,7 @@ fn Game.watched(self) -> Size {
 // The index of the custom that's being watched, and of its step that's listed under the number.
 fn Game.find_step(self, number: Int) -> (Size, Size) {
   index = @watched()
-  listed = listings.listed_steps(@village, @village.customs[index])
+  listed = listings.listed_steps(@village, @last_visit, index)
   (index, listed[index_of(number, listed.size)])
 }
 
@@ -288,7 +289,7 @@ fn Game.obey_in_lesson(edit self, draft: Lesson, command: Command, edit page: Pa
 
 // Every change to the village has to come through here, or a resumed game would lack it.
 fn Game.carry_out(edit self, take deed: Deed) {
-  journals.carry_out(deed, edit @village)
+  journals.carry_out(deed, edit @village, edit @last_visit)
   @journal.deeds.push(deed)
 }
 

@@ -2,6 +2,7 @@
 import ./crafts { Craft }
 import ./journals { Journal }
 import ./lessons { Lesson }
+import ./listings
 import ./page { Page }
 import ./sittings { Sitting }
 import ./village { Village }
@@ -41,6 +42,11 @@ pub fn Player.say(edit self, lines: Str) -> Text {
 }
 
 pub fn Player.village(self) -> read Village { @sitting.game.village }
+
+// The indexes of the steps that are listed in the custom at `index`.
+pub fn Player.listed_steps(self, index: Size) -> List<Size> {
+  listings.listed_steps(@village(), @sitting.game.last_visit, index)
+}
 
 pub fn Player.journal(self) -> read Journal { @sitting.game.journal }
 

@@ -11,7 +11,7 @@ test "a journal with a deed that couldn't have been done gives no village" {
   fish = Deed.teach(Lesson(:fish, Supplies()))
   well = Deed.teach(Lesson(:well, Supplies()))
   possible: List<Deed> = [fish, :sleep, :tend(0, 1, :drop), well]
-  expect Journal { seed: 1, deeds: possible }.replayed()?.year == 100
+  expect Journal { seed: 1, deeds: possible }.replayed()?.0.year == 100
 
   impossible: List<Deed> = each(
     [fish, well],
@@ -30,9 +30,10 @@ test "a long sleep is replayed with no visit in the middle" {
     ([:long_sleep(3), :sleep], 300),
     ([:long_sleep(4)], 0),
   ]
-  (deeds, last_visit) = each(visits)
-  village = Journal { seed: 1, deeds }.replayed() else panic("a sleep is never refused")
-  expect (village.year, village.last_visit) == (400, last_visit)
+  (deeds, left_in) = each(visits)
+  (village, last_visit) =
+    Journal { seed: 1, deeds }.replayed() else panic("a sleep is never refused")
+  expect (village.year, last_visit.year) == (400, left_in)
 }
 
 test "only an accepted deed goes in the journal" {

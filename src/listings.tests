@@ -1,12 +1,23 @@
 import random
 import ./crafts { Action, Craft }
+import ./customs { Custom }
 import ./helpers { Player, taught }
+import ./journals
 import ./steps { Remedy }
+import ./village { Centuries }
+
+// Sleeps as the game does, and returns the record of the visit that ended.
+fn sleep(edit village: Village, centuries: Centuries) -> Visit {
+  var last_visit = Visit(Village(village.seed))
+  journals.carry_out(journals.sleep_for(centuries), edit village, edit last_visit)
+  last_visit
+}
 
 test "every step that's performed is shown once, and the taught ones keep their order" {
-  village = taught(:fish, each(0..30), centuries: 6)
+  var village = taught(:fish, each(0..30), centuries: 5)
+  last_visit = sleep(edit village, 1)
   custom = village.customs[0]
-  shown = listed_steps(village, custom)
+  shown = listed_steps(village, last_visit, 0)
   for index, step in custom.steps {
     if step.act.is_performed() { expect shown.count(each => each == index) == 1 }
   }
@@ -20,9 +31,9 @@ test "an incident's step opens the ceremony or ends it, and is listed once more 
     var village = taught(:fish, seed)
     for _ in 0..10 {
       last_seen = copy village.customs[0].steps
-      village.pass_century()
+      last_visit = sleep(edit village, 1)
       custom = village.customs[0]
-      shown = listed_steps(village, custom)
+      shown = listed_steps(village, last_visit, 0)
       for index, step in custom.steps {
         (incident, _) = village.incident_behind(step) else continue
         was_there = last_seen.any(seen => seen.origin == step.origin and seen.act.is_performed())
@@ -57,9 +68,9 @@ test "a visit lists what's taught, performed or was performed on leaving, once a
     var last_actions = List<Action>()
     for _ in 0..200 {
       left = copy village.customs[0]
-      village.pass_century()
+      last_visit = sleep(edit village, 1)
       custom = copy village.customs[0]
-      shown = listed_steps(village, custom)
+      shown = listed_steps(village, last_visit, 0)
       actions = shown.map(index => custom.steps[index].act.action)
       check_listed(actions, left, custom)
 
@@ -80,7 +91,7 @@ test "a visit lists what's taught, performed or was performed on leaving, once a
       if rng.below(4) == 0 {
         remedy = [Remedy.repair, :drop][rng.below(2)]
         village.tend(0, shown[rng.below(shown.size)], remedy) catch _ {}
-        expect listed_steps(village, village.customs[0]) == shown
+        expect listed_steps(village, last_visit, 0) == shown
       }
     }
   }
@@ -97,10 +108,10 @@ test "after a long sleep, the lost steps that are listed are those that the play
       left = copy village.customs[0]
       var nearly = copy village
       for _ in 1..centuries { nearly.pass_century() }
-      village.pass_centuries(centuries)
+      last_visit = sleep(edit village, centuries)
 
       custom = village.customs[0]
-      actions = listed_steps(village, custom).map(index => custom.steps[index].act.action)
+      actions = listed_steps(village, last_visit, 0).map(index => custom.steps[index].act.action)
       check_listed(actions, left, custom)
 
       // These are the steps that a visit in the century before would have made a difference to.

@@ -1,6 +1,5 @@
 import ./crafts { Incident }
 import ./helpers { Player }
-import ./listings
 import ./lore
 
 test "someone who has just drowned or been born does no other deed that year" {
@@ -47,9 +46,9 @@ fn check_people_of_each_year(seed: Int) -> Int {
   }
 
   // The trace and the keeper tell each story just as the chronicle does.
-  for custom in copy player.village().customs {
+  for custom_index, custom in copy player.village().customs {
     _ = player.say("watch {custom.craft.name}")
-    for place, index in listings.listed_steps(player.village(), custom) {
+    for place, index in player.listed_steps(custom_index) {
       :incident(at) = custom.steps[index].origin else continue
       story = heard[at].cut_text(" It left its mark").0
       expect player.say("trace {place + 1}").contains(story)

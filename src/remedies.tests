@@ -3,7 +3,6 @@ import ./acts { Act }
 import ./customs { Custom }
 import ./helpers { Player }
 import ./lessons { Lesson }
-import ./listings
 import ./materials { Supplies }
 import ./refusals
 import ./steps { Reason, Remedy }
@@ -85,13 +84,13 @@ test "a remedy lands on the step with that number, and the numbers hold for the 
   var player = Player(each(0..8))
   _ = player.say("teach fish; done" + "; sleep".repeat(6) + "; watch fish")
   before = copy player.village().customs[0]
-  shown = listings.listed_steps(player.village(), before)
+  shown = player.listed_steps(0)
   verb = each("repair", "explain", "drop")
   for place, index in shown {
     var played = copy player
     _ = played.say("{verb} {place + 1}")
     after = played.village().customs[0]
-    expect listings.listed_steps(played.village(), after) == shown
+    expect played.listed_steps(0) == shown
 
     act = before.steps[index].act
     is_allowed = if verb == "repair" {

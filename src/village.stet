@@ -3,7 +3,7 @@ import random { Rng }
 import ./acts { is_really_done }
 import ./chronicle { Entry, Event, descends_from, is_fully_traced }
 import ./crafts { Craft, Incident }
-import ./customs { Custom, does_its_job, keeps_plain_benefits, keeps_taught_steps }
+import ./customs { Custom, does_its_job, keeps_places, keeps_plain_benefits, keeps_taught_steps }
 import ./lessons { Lesson, TaughtStep }
 import ./materials { Material, Supplies }
 import ./refusals { Refusal }
@@ -29,7 +29,6 @@ pub type Centuries = Int where 1 <= it <= 100
 pub type Village {
   pub readonly seed: Int,
   pub readonly year: Int = 0,
-  pub readonly last_visit: Int = 0,  // The year in which the player last went under.
   pub readonly households: Int = bare_households,
   pub readonly customs: List<Custom> = [],
   pub readonly chronicle: List<Entry> = [],
@@ -48,12 +47,6 @@ pub type Village {
     every step in custom.steps { is_fully_traced(step, @chronicle) }
   }
 
-  // Whatever befalls a step that the player left, its place in the custom is for that same action.
-  claim every custom in @customs {
-    custom.as_left.size <= custom.steps.size
-      and every index, act in custom.as_left { custom.steps[index].act.action == act.action }
-  }
-
   // Nothing is taught or tended ahead of time, and a craft has just one custom.
   claim every custom in @customs { custom.taught_in <= custom.tended_in <= @year }
   claim every index, custom in @customs {
@@ -65,6 +58,9 @@ pub type Village {
 
   // What's in the chronicle is never changed or struck out.
   claim every method { (old @chronicle).is_prefix_of(@chronicle) }
+
+  // A step can be known by its place from one visit to the next, until its craft is taught afresh.
+  claim every method except [teach] { all_keep_places(old @customs, @customs) }
 
   // Only the player can put an end to a step whose benefit is plain.
   claim every method except [teach, tend] { all_keep_plain_benefits(old @customs, @customs) }
@@ -218,38 +214,20 @@ pub fn Village.tend(edit self, index: Size, step_index: Size, remedy: Remedy) {
   @record_verdict(index, @year, worked)
 }
 
-// Each century passes as if the player had come up before it and done nothing. They didn't come up,
-// though, so what's noted of their last visit is put back afterwards.
 pub fn Village.pass_centuries(edit self, centuries: Centuries) {
   claim @year == old @year + 100 * centuries
 
-  // It's the very village that as many plain sleeps would give, even its dice, but for those notes.
-  claim is_same_but_for_last_visit(self, after_plain_sleeps(old self, centuries))
-
-  // They're of the day that the player left.
-  claim @last_visit == old @year
-  claim every index, custom in old @customs {
-    @customs[index].as_left == custom.steps.map(step => step.act)
-  }
+  // It's the very village that as many plain sleeps would give, even its dice.
+  claim identical(self, after_plain_sleeps(old self, centuries))
 
   // The next visit has its lesson, and its chance with every ceremony.
   claim every custom in @customs { custom.taught_in < @year and custom.tended_in < @year }
 
-  last_visit = @year
-  as_left = @customs.map(custom => custom.acts())
   for passed in 0..centuries {
     invariant identical(self, after_plain_sleeps(old self, passed))
-    invariant every index, left in old @customs {
-      left.steps.size <= @customs[index].steps.size and every position, step in left.steps {
-        @customs[index].steps[position].act.action == step.act.action
-      }
-    }
 
     @pass_century()
   }
-
-  @last_visit = last_visit
-  for index, edit custom in @customs { custom.as_left = as_left[index] }
 }
 
 spec fn after_plain_sleeps(village: Village, count: Int) -> Village {
@@ -262,25 +240,8 @@ fn after_plain_sleep(take village: Village) -> Village {
   village
 }
 
-spec fn is_same_but_for_last_visit(a: Village, b: Village) -> Bool {
-  (a.seed, a.year, a.households) == (b.seed, b.year, b.households)
-    and a.chronicle == b.chronicle
-    and identical(a.supplies, b.supplies)
-    and identical(a.rng, b.rng)
-    and a.customs.size == b.customs.size
-    and every index, custom in a.customs {
-      custom == Custom { ..b.customs[index], as_left: custom.as_left }
-    }
-}
-
 pub fn Village.pass_century(edit self) {
-  claim @year == old @year + 100 and @last_visit == old @year
-  claim all_keep_plain_benefits(old @customs, @customs)
-
-  // Each custom notes how the player left it.
-  claim every index, custom in old @customs {
-    @customs[index].as_left == custom.steps.map(step => step.act)
-  }
+  claim @year == old @year + 100
 
   // The next visit has its lesson, and its chance with every ceremony.
   claim every custom in @customs { custom.taught_in < @year and custom.tended_in < @year }
@@ -292,9 +253,6 @@ pub fn Village.pass_century(edit self) {
   claim if has_good_run(old @customs, @customs, 100) {
     @households >= min(old @households + 10, 32)
   }
-
-  @last_visit = @year
-  for edit custom in @customs { custom.as_left = custom.acts() }
 
   for decade in 0..10 {
     invariant every index, custom in old @customs {
@@ -330,6 +288,11 @@ pub fn Village.pass_century(edit self) {
   }
 
   @year += 100
+}
+
+spec fn all_keep_places(earlier: [Custom], later: [Custom]) -> Bool {
+  later.size == earlier.size
+    and every index, custom in earlier { keeps_places(custom, later[index]) }
 }
 
 spec fn all_keep_plain_benefits(earlier: [Custom], later: [Custom]) -> Bool {

@@ -2,7 +2,9 @@ import codec
 import sha256
 import ./acts { Act, Scale }
 import ./helpers { taught }
+import ./journals
 import ./steps { Manner, Reason }
+import ./visits { Visit }
 
 test "an untaught village stays small, and a working custom makes it grow" {
   var untaught = Village(1), village = taught(:fish, each(0..20))
@@ -276,13 +278,12 @@ test "a seed and its deeds give the centuries that they always have" {
   expect digest_of_centuries(true) == "b8415217b5c7519f"
 }
 
-// Everything in the village but its dice, and its notes on the player's last visit.
+// Everything in the village but its dice.
 fn Village.has_same_history(self, other: Village) -> Bool {
   (@year, @households) == (other.year, other.households)
     and @chronicle == other.chronicle
     and Material.all.all(material => @supplies.has(material) == other.supplies.has(material))
-    and @customs.map(custom => Custom { ..custom, as_left: [] })
-      == other.customs.map(custom => Custom { ..custom, as_left: [] })
+    and @customs == other.customs
 }
 
 test "history is the same whether its centuries pass at once or one at a time" (
@@ -297,9 +298,10 @@ test "history is the same whether its centuries pass at once or one at a time" (
     at_once.tend_at_random(0, edit rng)
     one_by_one.tend_at_random(0, edit same_rng)
 
-    left = copy at_once
-    at_once.pass_centuries(centuries)
+    left_in = at_once.year
+    var last_visit = Visit(Village(seed))
+    journals.carry_out(journals.sleep_for(centuries), edit at_once, edit last_visit)
     for _ in 0..centuries { one_by_one.pass_century() }
-    expect at_once.has_same_history(one_by_one) and at_once.last_visit == left.year
+    expect at_once.has_same_history(one_by_one) and last_visit.year == left_in
   }
 }
