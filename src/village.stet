@@ -4,15 +4,14 @@ import ./acts { is_really_done }
 import ./chronicle { Entry, Event, descends_from, is_fully_traced }
 import ./crafts { Craft, Incident }
 import ./customs { Custom, does_its_job, keeps_places, keeps_plain_benefits, keeps_taught_steps }
+import ./households
 import ./lessons { Lesson, TaughtStep }
 import ./materials { Material, Supplies }
 import ./refusals { Refusal }
+import ./shortages
 import ./steps { Remedy, Step, happens }
 
 // All chances are percentages, for one decade.
-const shortage_chance = 6
-const using_up_chance = 12
-const plenty_chance = 7
 const incident_chance = 14
 const reform_chance = 8
 
@@ -20,16 +19,13 @@ const crowding_for_reform = 7  // A ceremony has to be this overgrown before any
 const most_observances = 4  // A ceremony has no room for more steps that began with an incident.
 const years_between_repeats = 300  // The same incident doesn't happen again any sooner.
 
-const bare_households = 12  // How many the shore supports when no custom works.
-const households_per_custom = 20
-
 // How long the player can stay under.
 pub type Centuries = Int where 1 <= it <= 100
 
 pub type Village {
   pub readonly seed: Int,
   pub readonly year: Int = 0,
-  pub readonly households: Int = bare_households,
+  pub readonly households: Int = households.on_bare_shore,
   pub readonly customs: List<Custom> = [],
   pub readonly chronicle: List<Entry> = [],
   pub readonly supplies: Supplies = Supplies(),
@@ -284,7 +280,7 @@ pub fn Village.pass_century(edit self) {
       @age_custom(index, year)
     }
 
-    @change_households()
+    @households = households.after_a_decade(@households, @customs)
   }
 
   @year += 100
@@ -394,46 +390,9 @@ fn Village.change_supplies(edit self, year: Int) {
   claim @year == old @year and @customs == old @customs
 
   for material in Material.all {
-    if not @supplies.has(material) {
-      if happens(plenty_chance, edit @rng) {
-        @supplies.restock(material)
-        @record(year, :plenty(material))
-      }
-    } else if material.is_precious
-        and cause_of_shortage(@customs, material, edit @rng) is some(cause) {
-      @supplies.run_out(material)
-      @record(year, cause)
-    }
+    event = shortages.change_supply(edit @supplies, material, @customs, edit @rng) else continue
+    @record(year, event)
   }
-}
-
-// Nobody records a shortage of something that no custom uses.
-fn cause_of_shortage(customs: [Custom], material: Material, edit rng: Rng) -> Event? {
-  var is_used = false
-  for custom in customs {
-    for step in custom.steps {
-      if step.act.material != material or not step.act.is_performed() { continue }
-      is_used = true
-      if step.act.scale == :lavish and happens(using_up_chance, edit rng) {
-        return :used_up(material, custom.craft)
-      }
-    }
-  }
-
-  if is_used and happens(shortage_chance, edit rng) { :shortage(material) } else { none }
-}
-
-// The village moves a quarter of the way to the size that its working customs can support.
-fn Village.change_households(edit self) {
-  spec supported = 12 + 20 * (old @customs).count(custom => does_its_job(custom))
-  claim if old @households < supported { old @households < @households <= supported }
-  claim if old @households > supported { supported <= @households < old @households }
-  claim if old @households == supported { @households == supported }
-
-  gap = bare_households
-    + households_per_custom * @customs.count(custom => custom.works())
-    - @households
-  @households += gap.sign() * gap.abs().ceil_div(4)
 }
 
 fn Village.record(edit self, year: Int, take event: Event) {

@@ -6,41 +6,6 @@ import ./journals
 import ./steps { Manner, Reason }
 import ./visits { Visit }
 
-test "an untaught village stays small, and a working custom makes it grow" {
-  var untaught = Village(1), village = taught(:fish, each(0..20))
-  untaught.pass_century()
-  village.pass_century()
-  expect untaught.households == 12
-  if village.customs[0].good_years == 100 { expect 30 <= village.households <= 32 }
-}
-
-test "a custom that can't work feeds nobody" (seed: Int) {
-  var village = Village(seed), lesson = Lesson(:fish, village.supplies)
-  _ = lesson.steps.remove(1)  // No incident ever leads anyone to gut a fish.
-  village.teach(lesson)
-  for _ in 0..3 {
-    village.pass_century()
-    expect village.households == 12 and village.customs[0].good_years == 0
-  }
-}
-
-test "the village settles at 12 households, and 20 for each custom that works" {
-  var village = taught(:fish, 1)
-  village.change_households()
-  expect village.households == 17
-  for _ in 0..20 { village.change_households() }
-  expect village.households == 32
-
-  village.year += 100
-  village.teach(Lesson(:well, village.supplies))
-  for _ in 0..20 { village.change_households() }
-  expect village.households == 52
-
-  village.tend(0, 1, :drop)
-  for _ in 0..20 { village.change_households() }
-  expect village.households == 32
-}
-
 test "left alone for a century, some customs still work and some don't" {
   craft = each(Craft.all)
   var working = 0
@@ -204,22 +169,6 @@ test "a ceremony takes up four incidents, and another only when one is lost" {
   for year in 7..=9 { village.have_incident(0, year, []) }
   performed = village.customs[0].acts().filter(act => act.is_performed()).map(act => act.action)
   expect performed.size == 5 + 4 and Set.of(performed).size == performed.size
-}
-
-// How many times the material runs out in a thousand tries, when fish are salted on this scale.
-fn shortages(material: Material, scale: Scale) -> Int {
-  var custom = Custom(Lesson(:fish, Supplies()), 0, 0), rng = random.new(1), count = 0
-  custom.steps[3].act.scale = scale
-  for _ in 0..1000 {
-    if cause_of_shortage([custom], material, edit rng) is not none { count += 1 }
-  }
-
-  count
-}
-
-test "only a material that's used runs out, and sooner if it's used lavishly" {
-  expect shortages(:honey, :lavish) == 0 and shortages(:salt, :lost) == 0
-  expect 0 < 2 * shortages(:salt, each(Scale.plain, :grand)) < shortages(:salt, :lavish)
 }
 
 test "in time some step is explained by the tale of an incident that really happened" {
