@@ -16,6 +16,8 @@ import ./steps { Remedy, Step }
 import ./village { Village }
 import ./visits { Visit, is_record_of }
 
+part game/rules
+
 pub type Game {
   pub readonly village: Village,
   pub readonly last_visit: Visit,
@@ -64,116 +66,29 @@ pub fn Game.reopening(self) -> Page {
   page
 }
 
-// Fails with a Refusal.
+// Fails with a Refusal. game/rules.stet spells out each of the claims.
 pub fn Game.obey(edit self, command: Command, edit page: Page) {
-  // Only a deed changes anything in the village, even its dice. Preparing a lesson isn't one.
-  claim is_deed(command, old @draft is not none) or identical(@village, old @village)
-
-  // Only a deed goes in the journal, at its end.
-  claim @journal == old @journal
-    or (succeeds
-      and is_deed(command, old @draft is not none)
-      and @journal.deeds.size == old @journal.deeds.size + 1
-      and (old @journal).deeds.is_prefix_of(@journal.deeds))
-
-  // Looking leaves a lesson that's being prepared alone too, and cancelling throws it away.
-  claim if only_looks(command) { @draft == old @draft }
-  claim if command == :cancel { @draft is none }
-
-  // A command that's refused changes neither.
-  claim if fails { identical(@village, old @village) and @draft == old @draft }
+  claim if fails { changes_nothing_but_the_watch(old self, self) }
+  claim only_a_deed_counts(old self, self, command)
+  claim keeps_or_cancels_the_lesson(old self, self, command)
+  claim leaves_no_stale_watch(old self, self, command)
   claim if command is :teach(none) | :watch(none) { fails }
 
-  // Time passes only in sleep, and by just the centuries that were asked for.
-  claim @village.year
-    == old @village.year
-      + if command is :sleep(centuries) and old @draft is none { 100 * centuries } else { 0 }
+  claim keeps_time(old self, self, command)
+  claim lists_what_was_left(old self, self)
 
-  // `chronicle` reads from the day that the player last went under.
-  claim if @village.year == old @village.year {
-    @last_visit == old @last_visit
-  } else {
-    is_record_of(@last_visit, old @village)
-  }
-
-  claim before annals.read_out(_, _, since_year) {
-    if command is :chronicle(is_whole) {
-      since_year == if is_whole { 0 } else { old @last_visit.year }
-    }
-  }
-
-  // A step that was performed when the player left is listed, just once, on the next visit.
-  claim if @village.year != old @village.year {
-    every index, left in old @village.customs {
-      if listings.listed_steps(@village, @last_visit, index) returns shown {
-        every position, step in left.steps {
-          if step.act.scale != :lost {
-            shown.count(listed => listed == position) == 1
-              and @village.customs[index].steps[position].act.action == step.act.action
-          }
-        }
-      }
-    }
-  }
-
-  // What's taught is the lesson that was prepared, and what's tended is the ceremony last watched.
   claim before Village.teach(_, lesson) { old @draft == lesson }
-  claim before Village.tend(village, index, _, _) {
-    index < village.customs.size and old @watching == village.customs[index].craft
-  }
-
-  // The remedy is the one that was asked for, and it goes to the step that has that number.
   claim before Village.tend(village, index, step_index, remedy) {
-    asks_for(command, remedy)
-      and command is :give_reason(number, _, _) | :repair(number) | :drop(number)
-      and if listings.listed_steps(village, old @last_visit, index) returns shown {
-        shown.get(number - 1) == step_index
-      }
+    asks_for(command, remedy) and points_at(old self, command, village, index, step_index)
   }
 
-  // Asking for another list of steps ends the watch, even if that's refused. So a number that's
-  // meant for one list never lands on an earlier one.
-  claim if @watching is some(craft) {
-    match command {
-      :watch(asked) => craft == asked
-      :teach(_) | :sleep(_) => false
-      else => old @watching == craft
-    }
-  }
+  claim before annals.read_out(_, _, since_year) { reads_from(old self, command, since_year) }
 
   if @draft is some(draft) {
     @obey_in_lesson(draft, command, edit page)
   } else {
     @obey_on_shore(command, edit page)
   }
-}
-
-spec fn is_deed(command: Command, is_in_lesson: Bool) -> Bool {
-  if is_in_lesson {
-    command == :done
-  } else {
-    command is :sleep(_) | :give_reason(..) | :repair(_) | :drop(_)
-  }
-}
-
-spec fn asks_for(command: Command, remedy: Remedy) -> Bool {
-  match remedy {
-    :repair => command is :repair(_)
-    :drop => command is :drop(_)
-    :tell(reason) => command is :give_reason(_, manner, words)
-      and reason.manner == manner
-      and (words.is_empty() or reason.words == words)
-  }
-}
-
-spec fn only_looks(command: Command) -> Bool {
-  command is :look
-    | :watch(_)
-    | :ask_about_custom
-    | :ask(_)
-    | :trace(_)
-    | :chronicle(_)
-    | :list_materials(_)
 }
 
 fn Game.obey_on_shore(edit self, command: Command, edit page: Page) {
