@@ -96,7 +96,7 @@ fn after(take village: Village, take last_visit: Visit, deed: Deed) -> (Village,
     }
     :sleep => {
       last_visit = Visit(village)
-      village.pass_century()
+      village.pass_centuries(1)
     }
     :long_sleep(centuries) => {
       last_visit = Visit(village)
