@@ -13,6 +13,8 @@ import ./page { Page }
 import ./refusals { Refusal }
 import ./scenes
 import ./steps { Remedy, Step }
+import ./teaching
+import ./tending
 import ./village { Village }
 import ./visits { Visit, is_record_of }
 
@@ -130,12 +132,12 @@ fn Game.begin_lesson(edit self, craft: Craft, edit page: Page) {
 
   if @village.refusal_to_teach(craft) is some(refusal) { fail refusal }
   draft = Lesson(craft, @village.supplies)
-  if @village.customs.is_empty() { scenes.advice_on_lessons(edit page) }
+  if @village.customs.is_empty() { teaching.advice_on_lessons(edit page) }
   if @village.find(craft) is some(index) {
-    scenes.caution_on_reteaching(edit page, @village, @village.customs[index])
+    teaching.caution_on_reteaching(edit page, @village, @village.customs[index])
   }
 
-  scenes.lesson(edit page, draft)
+  teaching.lesson(edit page, draft)
   @draft = draft
 }
 
@@ -145,7 +147,7 @@ fn Game.watch(edit self, craft: Craft, edit page: Page) {
   index = @village.find(craft) else fail Refusal.not_taught
   listed = listings.listed_steps(@village, @last_visit, index)
   festivals.watch(edit page, @village, @village.customs[index], listed)
-  scenes.options_at_ceremony(edit page, @village, @village.customs[index])
+  tending.options_at_ceremony(edit page, @village, @village.customs[index])
   @watching = craft
 }
 
@@ -170,24 +172,24 @@ fn Game.step_at(self, number: Int) -> (read Custom, read Step) {
 fn Game.tend(edit self, number: Int, remedy: Remedy, edit page: Page) {
   (index, step_index) = @find_step(number)
   @carry_out(:tend(index, step_index, remedy))
-  scenes.after_remedy(edit page, @village, @village.customs[index], step_index, remedy)
+  tending.after_remedy(edit page, @village, @village.customs[index], step_index, remedy)
 }
 
 fn Game.obey_in_lesson(edit self, draft: Lesson, command: Command, edit page: Page) {
   proved require @watching is none
 
   match command {
-    :look => scenes.lesson(edit page, draft)
+    :look => teaching.lesson(edit page, draft)
     :list_materials(number) => {
       step = draft.steps[index_of(number, draft.steps.size)]
       virtue = step.action.virtue else fail Refusal.needs_no_material
-      scenes.materials_for(edit page, virtue, @village.supplies)
+      teaching.materials_for(edit page, virtue, @village.supplies)
     }
     :done => {
       @carry_out(:teach(draft))
       @draft = none
       index = @village.find(draft.craft) else panic("the craft has just been taught")
-      scenes.after_lesson(edit page, @village, @village.customs[index])
+      teaching.after_lesson(edit page, @village, @village.customs[index])
     }
     :teach(none) | :watch(none) => fail Refusal.unknown_craft
     :cancel => {
@@ -196,7 +198,7 @@ fn Game.obey_in_lesson(edit self, draft: Lesson, command: Command, edit page: Pa
     }
     else => {
       changed = revised(draft, command, @village.supplies)
-      scenes.lesson(edit page, changed)
+      teaching.lesson(edit page, changed)
       @draft = changed
     }
   }

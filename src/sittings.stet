@@ -1,9 +1,11 @@
 // One run of the program: a game, and the file that it's kept in, if it has one.
 import ./commands { Command }
 import ./game { Game }
+import ./help
 import ./page { Page }
 import ./refusals { Refusal }
 import ./save_files { NotASave, SaveFile }
+import ./save_notices
 import ./saves
 import ./scenes
 
@@ -48,18 +50,18 @@ pub fn Sitting.answer(edit self, line: [u8]) -> Page {
   claim if old @file is not none and @game.journal != old @game.journal {
     (any SaveFile.write(_, name, contents) returned _ {
       name == @file?.name and contents == saves.encode(@game.journal)
-    }) or scenes.could_not_save called
+    }) or save_notices.could_not_save called
   }
 
   // The game's file is the one that the last "Saved in" named.
-  claim every scenes.saved(_, name) returned _ { @file?.name == name }
-  claim scenes.saved called or @file?.name == old @file?.name
+  claim every save_notices.saved(_, name) returned _ { @file?.name == name }
+  claim save_notices.saved called or @file?.name == old @file?.name
 
   var page = Page()
   {
     match commands.parse(line) {
       some(:play(command)) => @play(command, edit page)
-      some(:help) => scenes.help(edit page)
+      some(:help) => help.list_commands(edit page)
       some(:save(name)) => @save(name, edit page)
       some(:quit) => @quit(edit page)
       none => {}
@@ -91,7 +93,7 @@ fn Sitting.file_to_resume(self) -> Text? {
 fn Sitting.save_deed(edit self, edit page: Page) {
   edit file = @file else return
   file.replace(saves.encode(@game.journal)) catch _ {
-    return scenes.could_not_save(edit page, file.name)
+    return save_notices.could_not_save(edit page, file.name)
   }
 
   @saved_deeds = @game.journal.deeds.size
@@ -102,7 +104,7 @@ fn Sitting.save(edit self, asked: Text?, edit page: Page) {
   claim identical(@game, old @game)
 
   // The player is only told that the game is saved under a name once it is.
-  claim before scenes.saved(_, name) {
+  claim before save_notices.saved(_, name) {
     (any SaveFile.write(_, written, contents) returned _ {
       written == name and contents == saves.encode(old @game.journal)
     })
@@ -112,22 +114,22 @@ fn Sitting.save(edit self, asked: Text?, edit page: Page) {
   }
 
   // That's its file from then on. Otherwise the game keeps the file that it had.
-  claim every scenes.saved(_, name) returned _ { @file?.name == name }
-  claim scenes.saved called or @file?.name == old @file?.name
+  claim every save_notices.saved(_, name) returned _ { @file?.name == name }
+  claim save_notices.saved called or @file?.name == old @file?.name
 
   name = asked else @file?.name else fail Refusal.no_file_named
   contents = saves.encode(@game.journal)
   if edit @file is some(file) and file.is_called(name) {
     file.replace_and_take_name(name, contents) catch _ {
-      return scenes.could_not_save(edit page, name)
+      return save_notices.could_not_save(edit page, name)
     }
   } else {
     @file = SaveFile.create(name, contents) catch e {
-      if e.reason == :exists { return scenes.name_taken(edit page, name) }
-      return scenes.could_not_save(edit page, name)
+      if e.reason == :exists { return save_notices.name_taken(edit page, name) }
+      return save_notices.could_not_save(edit page, name)
     }
   }
 
   @saved_deeds = @game.journal.deeds.size
-  scenes.saved(edit page, name)
+  save_notices.saved(edit page, name)
 }

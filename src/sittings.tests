@@ -114,13 +114,6 @@ test "a file that has been deleted or moved away is written afresh by the next d
   if is_moved { expect journal_in("moved").deeds == [:sleep] }
 }
 
-test "help has save above quit" {
-  var player = Player(1)
-  expect player.say("help").contains(
-    "save [FILE] Keep this game in a file from now on. Come back to it with --resume FILE. quit End"
-  )
-}
-
 const by_file = "The island goes down. To come back to this day, start with --resume isle."
 const by_seed = "The island goes down. To meet these people again, start with --seed 2."
 
