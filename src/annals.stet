@@ -50,7 +50,7 @@ pub fn story(seed: Int, chronicle: [Entry], at: Size) -> Text {
   year = chronicle[at].year
   :befell(incident, craft) = chronicle[at].event else panic("only an incident has a story")
   previous = chronicle[..at].last_where(entry => entry.event is :befell(..))
-  role: Role = if previous?.year == year { :bystander(craft) } else { :villager }
+  role: Role = if previous?.year == year { :in_later_incident(craft) } else { :in_first_incident }
   lore.of_incident(incident).story.replace("%", names.person(seed, year, role))
 }
 
@@ -63,25 +63,27 @@ fn dated(edit page: Page, year: Int, text: Str) {
 fn told(seed: Int, chronicle: [Entry], at: Size) -> Text {
   entry = chronicle[at]
   match entry.event {
-    :taught(lesson) => "The Islander gave a lesson in {title(lesson.craft)}."
-    :tended(craft) => "The Islander had words with the keepers about {title(craft)}."
+    :taught(lesson) => "The Islander gave a lesson in {craft_title(lesson.craft)}."
+    :tended(craft) => "The Islander had words with the keepers about {craft_title(craft)}."
     :befell(_, craft) =>
-      "{story(seed, chronicle, at)} It left its mark on the custom of {title(craft)}."
-    :reformed(craft) => "{names.person(seed, entry.year, :keeper(craft))} preached against extravagance, and had one of the rites of {title(craft)} banned."
+      "{story(seed, chronicle, at)} It left its mark on the custom of {craft_title(craft)}."
+    :reformed(craft) => "{names.person(seed, entry.year, :keeper(craft))} preached against extravagance, and had one of the rites of {craft_title(craft)} banned."
     :shortage(material) =>
       "{cause_of_shortage(material)}, and there {verb(material)} no more {material.label}."
     :used_up(material, craft) =>
-      "The rites of {title(craft)} used up the last of the {material.label}."
+      "The rites of {craft_title(craft)} used up the last of the {material.label}."
     :plenty(material) => "{capitalized(material.label)} could be had again."
-    :stopped_working(craft) => "The custom of {title(craft)} ceased to do any good."
-    :started_working(craft) if has_lapsed(craft, chronicle[..at]) =>
-      "The custom of {title(craft)} began to do good again."
-    :started_working(craft) => "The custom of {title(craft)} began to do good."
+    :stopped_working(craft) => "The custom of {craft_title(craft)} ceased to do any good."
+    :started_working(craft) if has_worked_before(craft, chronicle[..at]) =>
+      "The custom of {craft_title(craft)} began to do good again."
+    :started_working(craft) => "The custom of {craft_title(craft)} began to do good."
   }
 }
 
-// Whether the craft's custom has stopped working since the lesson that began it.
-fn has_lapsed(craft: Craft, chronicle: [Entry]) -> Bool {
+// Whether a custom that's about to start working has worked since the lesson that began it. The
+// chronicle doesn't say whether it worked on the lesson's day. But it isn't working now, so it has
+// worked just if it has stopped, and every stop is recorded.
+fn has_worked_before(craft: Craft, chronicle: [Entry]) -> Bool {
   for _, entry in reverse chronicle {
     if entry.event == :stopped_working(craft) { return true }
     if entry.event is :taught(lesson) and lesson.craft == craft { return false }
@@ -90,7 +92,7 @@ fn has_lapsed(craft: Craft, chronicle: [Entry]) -> Bool {
   false
 }
 
-fn title(craft: Craft) -> Text { lore.of_craft(craft).title }
+fn craft_title(craft: Craft) -> Text { lore.of_craft(craft).title }
 
 fn verb(material: Material) -> Str {
   if material.label.ends_with("s") { "were" } else { "was" }

@@ -141,7 +141,7 @@ test "every step that's shown can be traced to the lesson or to an incident" (se
     traced = player.say("trace {place + 1}")
     if player.village().incident_behind(custom.steps[index]) is some((incident, year)) {
       story = lore.of_incident(incident).story
-      line = "{year} {story.replace("%", names.person(seed, year, :villager))}"
+      line = "{year} {story.replace("%", names.person(seed, year, :in_first_incident))}"
       expect traced.contains(line) and whole.contains(line)
     } else {
       first_word = ["ring", "gut", "rinse", "rub", "turn", "hop"][index]

@@ -12,7 +12,7 @@ import ./village { Village }
 
 // `listed` has the indexes of the steps to show, in order.
 pub fn watch(edit page: Page, village: Village, custom: Custom, listed: [Size]) {
-  page.heading(title(village, custom))
+  page.heading(ceremony_name(village, custom))
   page.item("", introduction(village, custom))
   page.gap()
   for place, index in listed {
@@ -24,7 +24,8 @@ pub fn watch(edit page: Page, village: Village, custom: Custom, listed: [Size]) 
   page.paragraph(verdict(custom))
 }
 
-pub fn title(village: Village, custom: Custom) -> Text {
+// What people call the ceremony today, which is its craft's title only on the day it's taught.
+pub fn ceremony_name(village: Village, custom: Custom) -> Text {
   plain_title = lore.of_craft(custom.craft).title
   if custom.taught_in == village.year { return plain_title }
 

@@ -47,7 +47,7 @@ test "a ceremony with nothing left is a lost art" {
   village.pass_century()
   for edit step in custom.steps { step.act.scale = :lost }
   custom.rename()
-  expect title(village, custom) == "the lost art of salting fish"
+  expect ceremony_name(village, custom) == "the lost art of salting fish"
 }
 
 test "a forgotten reason lives on as the chant at a grand step" {

@@ -17,11 +17,15 @@ const habits: List<Text> = [
   "What a question. You might as well ask why we have Tuesdays.",
 ]
 
-// How the player is remembered, by the century after a lesson. The last few go round again.
-const portraits: List<Text> = [
+// How the player is remembered on the day of a lesson, and in each of the next centuries.
+const early_portraits: List<Text> = [
   "You taught it to us yourself, not an hour ago. Are you quite well?",
   "My grandmother had it from someone who met the Islander. A damp sort of person, she said, and very particular.",
   "The Islander brought it, walking over the water with a lamp. You have a slight look of the statue, only shorter.",
+]
+
+// After those, these take turns for ever, a century each.
+const later_portraits: List<Text> = [
   "It was given by the Three Islanders, who were sisters. People who say there was only one are not asked to supper.",
   "The Islander stole it from the Sea, and for that is kept under, and let up one day in a hundred years for air.",
   "Educated people know that there never was an Islander. It is a way of speaking about the tide.",
@@ -37,8 +41,12 @@ const excuses: List<Text> = [
 
 pub fn ask_about_custom(edit page: Page, village: Village, custom: Custom) {
   centuries = (village.year - custom.taught_in) / 100
-  portrait =
-    portraits[if centuries < 3 { centuries } else { 3 + (centuries - 3) % (portraits.size - 3) }]
+  portrait = if centuries < early_portraits.size {
+    early_portraits[centuries]
+  } else {
+    later_portraits[(centuries - early_portraits.size) % later_portraits.size]
+  }
+
   opinion = if custom.works() {
     "And you can see for yourself that it works."
   } else if centuries == 0 {

@@ -19,9 +19,13 @@ const bynames: List<Text> = [
   "the Loud", "Twice-Drowned", "Goodwhistle", "the Younger", "Dryfoot", "Eelwright",
 ]
 
-// Who someone is to a ceremony, or to the village. A year's first incident befalls the `villager`,
-// and a later one its ceremony's `bystander`. No ceremony has two in a year.
-pub type Role = keeper(Craft) | hand(Craft) | chronicler | villager | bystander(Craft)
+// Who someone is to a ceremony, or to the village, in one year.
+pub type Role =
+  | keeper(Craft)
+  | hand(Craft)
+  | chronicler
+  | in_first_incident
+  | in_later_incident(Craft)  // No ceremony has two in a year, so its craft tells these apart.
 
 pub fn village(seed: Int) -> Text {
   var rng = random.stream(seed, 0)
@@ -37,10 +41,10 @@ fn parts_of_name(seed: Int, year: Int, role: Role) -> (Text, Text) {
   var rng = random.stream(seed, 1 + year)
   place = match role {
     :chronicler => 0
-    :villager => 1
+    :in_first_incident => 1
     :keeper(craft) => 2 + 2 * Int(craft)
     :hand(craft) => 3 + 2 * Int(craft)
-    :bystander(craft) => 2 + 2 * Craft.all.size + Int(craft)
+    :in_later_incident(craft) => 2 + 2 * Craft.all.size + Int(craft)
   }
 
   given = given_names[(rng.below(given_names.size) + place) % given_names.size]
@@ -55,7 +59,7 @@ pub proof fn roles_have_their_own_names(seed: Int, year: Int, role: Role, other:
 }
 
 test "everyone who is met on one visit has a name of their own" (seed: Int, century: u8) {
-  var roles: List<Role> = [:chronicler, :villager]
+  var roles: List<Role> = [:chronicler, :in_first_incident]
   for craft in Craft.all { roles.append([:keeper(craft), :hand(craft)]) }
   expect Set.of(roles.map(role => person(seed, Int(century) * 100, role))).size == roles.size
 }

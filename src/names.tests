@@ -40,7 +40,7 @@ fn check_people_of_each_year(seed: Int) -> Int {
     if entry.event is :reformed(_) { continue }
 
     is_first = not incident_years.has(entry.year)
-    expect (name == person(seed, entry.year, :villager)) == is_first
+    expect (name == person(seed, entry.year, :in_first_incident)) == is_first
     incident_years.add(entry.year)
     if not is_first { later_incidents += 1 }
   }

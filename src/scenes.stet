@@ -60,7 +60,7 @@ fn year_heading(edit page: Page, village: Village) {
 pub fn shore(edit page: Page, village: Village) {
   if not village.customs.is_empty() { page.paragraph("You can watch:") }
   for custom in village.customs {
-    page.item(label(custom.craft), "{capitalized(festivals.title(village, custom))}.")
+    page.item(label(custom.craft), "{capitalized(festivals.ceremony_name(village, custom))}.")
   }
 
   untaught = Craft.all.filter(craft => village.find(craft) is none)
@@ -109,10 +109,10 @@ pub fn farewell(edit page: Page, village: Village, file: Text?) {
 }
 
 fn legacy(village: Village, custom: Custom) -> Text {
-  title = capitalized(festivals.title(village, custom))
+  name = capitalized(festivals.ceremony_name(village, custom))
   age = village.year - custom.taught_in
-  if age == 0 { return "{title} was taught today, and you will never know." }
+  if age == 0 { return "{name} was taught today, and you will never know." }
 
   ending = if custom.works() { "It works today" } else { "It does not work today" }
-  "{title} has done its job for {custom.good_years.with_commas()} of its {age.with_commas()} years. {ending}."
+  "{name} has done its job for {custom.good_years.with_commas()} of its {age.with_commas()} years. {ending}."
 }

@@ -30,7 +30,7 @@ pub fn advice_on_lessons(edit page: Page) {
 
 pub fn caution_on_reteaching(edit page: Page, village: Village, custom: Custom) {
   page.paragraph(
-    "If you go through with this lesson, it will put an end to {festivals.title(village, custom)}, and all that has grown up around it."
+    "If you go through with this lesson, it will put an end to {festivals.ceremony_name(village, custom)}, and all that has grown up around it."
   )
 }
 
