@@ -102,6 +102,8 @@ pub table Action | craft: Craft? | effect: Effect | virtue: Virtue? | is_showy: 
   invented        | none     | :idle                   | none     | true  | false
 }
 
+pub fn Action.does_harm(self) -> Bool { @effect is :spoils(_) }
+
 pub fn Craft.needs(self) -> List<Need> { Need.all.filter(need => need.craft == self) }
 
 pub fn Craft.actions(self) -> List<Action> { Action.all.filter(action => action.craft == self) }

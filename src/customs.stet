@@ -82,7 +82,7 @@ pub fn Custom.refusal_of(self, remedy: Remedy, index: Size, year: Int) -> Refusa
 
   act = @steps[index].act
   match remedy {
-    :repair if act.action.effect is :spoils(_) => if act.is_performed() {
+    :repair if act.action.does_harm() => if act.is_performed() {
       :still_harmful
     } else {
       :better_left_lost

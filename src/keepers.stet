@@ -72,7 +72,7 @@ fn belief(village: Village, step: Step) -> Text {
   if not step.act.is_performed() { return "That is no part of it. I think I would know." }
 
   match step.belief {
-    :told(reason) if step.is_understood() and step.act.action.effect is :spoils(_) =>
+    :told(reason) if step.is_understood() and step.act.action.does_harm() =>
       "The Islander told us: '{reason.words}'. We mean to give it up, one of these years."
     :told(reason) => retold(reason)
     :memory => {
@@ -112,7 +112,7 @@ fn observation(step: Step) -> Text {
     return "Leave that out and you see the difference the same day. Nobody needs telling."
   }
 
-  if act.action.effect is :spoils(_) {
+  if act.action.does_harm() {
     return "I say nothing against it. Only it all seems to be going so well until we get to that part."
   }
 

@@ -97,7 +97,7 @@ pub fn Step.age(edit self, times: Times, edit rng: Rng) {
   @drift_in_belief(times.year, times.gossip, edit rng)
   @replace_scarce_material(times, edit rng)
 
-  if @is_understood() and @act.action.effect is :spoils(_) {
+  if @is_understood() and @act.action.does_harm() {
     if happens(mending_chance, edit rng) {
       @abandon()
       @record(times.year, :given_up)

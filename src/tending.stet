@@ -47,7 +47,7 @@ fn reaction(step: Step) -> Str {
     return "goes pale, and swears that it will never be neglected."
   }
 
-  if step.act.action.effect is :spoils(_) {
+  if step.act.action.does_harm() {
     return "is appalled. They may give it up, if they remember why for long enough."
   }
 
