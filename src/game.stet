@@ -33,8 +33,7 @@ pub type Game {
   // The journal accounts for everything in the village, even its dice, and for the last visit.
   claim identical(outcome(@journal.seed, @journal.deeds), (@village, @last_visit))
 
-  // No command takes anything back: the village is never swapped for another, or for an earlier
-  // one.
+  // Nothing is taken back: the village is never swapped for another, or for an earlier one.
   claim every method {
     @village.seed == old @village.seed and (old @village).chronicle.is_prefix_of(@village.chronicle)
   }
@@ -111,17 +110,18 @@ fn Game.obey_on_shore(edit self, command: Command, edit page: Page) {
     }
     :ask_about_custom => keepers.ask_about_custom(edit page, @village, @village.customs[@watched()])
     :ask(number) => {
-      (custom, step) = @step_at(number)
+      (custom, step) = @step_at(@place_of(number))
       keepers.ask_about_step(edit page, @village, custom, step)
     }
-    :trace(number) => annals.trace_descent(edit page, @village, @step_at(number).1)
+    :trace(number) => annals.trace_descent(edit page, @village, @step_at(@place_of(number)).1)
     :give_reason(number, manner, words) => {
-      (custom, step) = @step_at(number)
+      place = @place_of(number)
+      (custom, step) = @step_at(place)
       reason = lessons.reason_for(custom.craft, step.act.action, manner, words)
-      @tend(number, :tell(reason), edit page)
+      @tend(place, :tell(reason), edit page)
     }
-    :repair(number) => @tend(number, :repair, edit page)
-    :drop(number) => @tend(number, :drop, edit page)
+    :repair(number) => @tend(@place_of(number), :repair, edit page)
+    :drop(number) => @tend(@place_of(number), :drop, edit page)
     :list_materials(_) | :use_material(..) | :invent(_) | :done | :cancel =>
       fail Refusal.no_lesson_open
   }
@@ -157,20 +157,23 @@ fn Game.watched(self) -> Size {
   @village.find(craft) else panic("no custom is ever removed")
 }
 
-// The index of the custom that's being watched, and of its step that's listed under the number.
-fn Game.find_step(self, number: Int) -> (Size, Size) {
+// `index` is a place in the village's customs, and `step_index` one in that custom's steps.
+data Place { index: Size, step_index: Size }
+
+// Finds the step that's listed under the number, in the ceremony that's being watched.
+fn Game.place_of(self, number: Int) -> Place {
   index = @watched()
   listed = listings.listed_steps(@village, @last_visit, index)
-  (index, listed[index_of(number, listed.size)])
+  Place { index, step_index: listed[index_of(number, listed.size)] }
 }
 
-fn Game.step_at(self, number: Int) -> (read Custom, read Step) {
-  (index, step_index) = @find_step(number)
-  (@village.customs[index], @village.customs[index].steps[step_index])
+fn Game.step_at(self, place: Place) -> (read Custom, read Step) {
+  custom = @village.customs[place.index]
+  (custom, custom.steps[place.step_index])
 }
 
-fn Game.tend(edit self, number: Int, remedy: Remedy, edit page: Page) {
-  (index, step_index) = @find_step(number)
+fn Game.tend(edit self, place: Place, remedy: Remedy, edit page: Page) {
+  Place { index, step_index } = place
   @carry_out(:tend(index, step_index, remedy))
   tending.after_remedy(edit page, @village, @village.customs[index], step_index, remedy)
 }
