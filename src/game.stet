@@ -2,7 +2,7 @@
 import ./annals
 import ./commands { Command }
 import ./crafts { Craft }
-import ./customs { Custom }
+import ./customs { Custom, keeps_places }
 import ./festivals
 import ./journals { Deed, Journal, outcome }
 import ./keepers

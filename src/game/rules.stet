@@ -66,18 +66,17 @@ spec fn keeps_time(earlier: Game, later: Game, command: Command) -> Bool {
   }
 }
 
-// A step that was performed when the player left is listed, just once, on the next visit.
+// A step that was performed when the player left is listed, just once, on the next visit, and
+// its place still holds the same action.
 spec fn lists_what_was_left(earlier: Game, later: Game) -> Bool {
   if later.village.year != earlier.village.year {
     every index, left in earlier.village.customs {
-      if listings.listed_steps(later.village, later.last_visit, index) returns shown {
-        every position, step in left.steps {
-          if step.act.scale != :lost {
-            shown.count(listed => listed == position) == 1
-              and later.village.customs[index].steps[position].act.action == step.act.action
+      keeps_places(left, later.village.customs[index])
+        and if listings.listed_steps(later.village, later.last_visit, index) returns shown {
+          every position, step in left.steps {
+            if step.act.scale != :lost { shown.count(listed => listed == position) == 1 }
           }
         }
-      }
     }
   }
 }
