@@ -10,24 +10,23 @@ const shortage_chance = 6
 const using_up_chance = 12
 const plenty_chance = 7
 
-// Gives the material a decade's chance to run out or come back, and returns what happened, if
-// anything.
-pub fn change_supply(
-  edit supplies: Supplies,
-  material: Material,
-  customs: [Custom],
-  edit rng: Rng,
-) -> Event? {
-  if not supplies.has(material) {
-    if not happens(plenty_chance, edit rng) { return none }
-    supplies.restock(material)
-    return :plenty(material)
+// Gives each material a decade's chance to run out or come back, and returns what happened.
+pub fn change_supplies(edit supplies: Supplies, customs: [Custom], edit rng: Rng) -> List<Event> {
+  var events = List<Event>()
+  for material in Material.all {
+    if not supplies.has(material) {
+      if happens(plenty_chance, edit rng) {
+        supplies.restock(material)
+        events.push(:plenty(material))
+      }
+    } else if material.is_precious
+        and cause_of_shortage(customs, material, edit rng) is some(cause) {
+      supplies.run_out(material)
+      events.push(cause)
+    }
   }
 
-  if not material.is_precious { return none }
-  cause = try cause_of_shortage(customs, material, edit rng)
-  supplies.run_out(material)
-  cause
+  events
 }
 
 // Nobody records a shortage of something that no custom uses.

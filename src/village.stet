@@ -7,7 +7,7 @@ import ./crafts { Craft, Incident }
 import ./customs { Custom, does_its_job, keeps_places, keeps_plain_benefits, keeps_taught_steps }
 import ./households
 import ./lessons { Lesson, TaughtStep }
-import ./materials { Material, Supplies }
+import ./materials { Supplies }
 import ./refusals { Refusal }
 import ./shortages
 import ./steps { Remedy, Step, happens }

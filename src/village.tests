@@ -3,6 +3,7 @@ import sha256
 import ./acts { Act, Scale }
 import ./helpers { taught }
 import ./journals
+import ./materials { Material }
 import ./steps { Manner, Reason }
 import ./visits { Visit }
 

@@ -70,10 +70,8 @@ pub fn Village.pass_century(edit self) {
 fn Village.change_supplies(edit self, year: Int) {
   claim @year == old @year and @customs == old @customs
 
-  for material in Material.all {
-    event = shortages.change_supply(edit @supplies, material, @customs, edit @rng) else continue
-    @record(year, event)
-  }
+  events = shortages.change_supplies(edit @supplies, @customs, edit @rng)
+  for event in take events { @record(year, event) }
 }
 
 fn Village.age_custom(edit self, index: Size, year: Int) {
