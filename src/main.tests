@@ -46,6 +46,30 @@ fn play(arguments: Str, lines: Str) -> Text {
   as_one_line(played.stdout)
 }
 
+test "the first game in README.md runs as shown" with scenarios {
+  scenarios.run(main, autostart: false, () => {
+    played = play(
+      "--seed 2",
+      "teach fish; sing 3 out with the red; warn 5; done; sleep; watch fish; ask 4; trace 4; repair 4; sleep 10; chronicle",
+    )
+    shown: List<Text> = [
+      "THE WEDDING OF THE HERRING",
+      "4. They bury the whole catch in a hill of powdered pearl, and crown whichever child climbs it first.",
+      `The crowd chants: "Drawing water, leaves nothing!"`,
+      "It does not work.",
+      "must be powdered like any bride",
+      "99 For want of sea salt they took powdered pearl, which looked much the same.",
+      "show them how to rub the fish with kelp ash",
+      "It works. The lofts are hung with sound fish, and nobody dreads the winter.",
+      "THE YEAR 1,100",
+      "brings out the chronicle",
+    ]
+    var rest = played[..]
+    for words in shown { rest = rest.cut_text(words).1 else panic("that comes next") }
+    expect rest.contains("WHAT YOU LEAVE BEHIND")
+  })
+}
+
 test "one village over four evenings, and two histories" with scenarios {
   scenarios.run(main, autostart: false, () => {
     first = play(
